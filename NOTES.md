@@ -1,0 +1,16 @@
+# Notes
+
+## Open questions
+- SPEC.md speaks of "a position in a stream", and also of a trial's index. Here a stream has
+  numbered trials, and each trial has numbered positions, so a position in a stream is that pair.
+  Both can be jumped to. This way, a storm that takes one more draw doesn't move any other storm's.
+
+## Rules that must always hold
+1. A trial's numbers depend only on the seed, its stream and its index. Nothing that I drew earlier,
+   or elsewhere, changes them.
+2. My total is the same on any number of cores, and counts every trial exactly once.
+3. Jumping to a position gives me the same raw value as stepping there.
+4. Different seeds, streams and trials give me unrelated numbers.
+5. Draws have the odds that I asked for, and an outcome that I gave no weight never happens.
+6. A draw allocates nothing, and threads share nothing that changes, so a billion simple storms take
+   seconds.
