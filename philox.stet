@@ -1,0 +1,32 @@
+// The mixing function: Philox4x64-10, from Salmon, Moraes, Dror and Shaw, "Parallel Random Numbers:
+// As Easy as 1, 2, 3" (2011). It's made for simulations, and not for secrets.
+
+pub type Key = [u64; 2]
+pub type Block = [u64; 4]
+
+const rounds = 10
+const multipliers: [u64; 2] = [0xd2e7_470e_e14c_6c93, 0xca5a_8263_9512_1157]
+const key_steps: [u64; 2] = [0x9e37_79b9_7f4a_7c15, 0xbb67_ae85_84ca_a73b]
+
+// Turns a counter into four random words. It's inline so that a loop over counters works out the
+// round keys only once, and drops the products of any words that don't change.
+pub inline fn scramble(key: Key, counter: Block) -> Block {
+  claim never allocates
+  claim never panics
+
+  var a = counter[0], b = counter[1], c = counter[2], d = counter[3]
+  var first_key = key[0], second_key = key[1]
+  for _ in 0..rounds {
+    (a, b, c, d) = (
+      c.mul_high(multipliers[1]) ^ b ^ first_key,
+      c *% multipliers[1],
+      a.mul_high(multipliers[0]) ^ d ^ second_key,
+      a *% multipliers[0],
+    )
+
+    first_key = first_key +% key_steps[0]
+    second_key = second_key +% key_steps[1]
+  }
+
+  [a, b, c, d]
+}
