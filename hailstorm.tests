@@ -1,0 +1,78 @@
+// The plain version keeps no block, and scrambles once for every value.
+fn plain_raw(seed: u64, children: [u64], index: TrialIndex, position: u64) -> u64 {
+  var key: [u64; 2] = [seed, 0]
+  for child in children {
+    words = philox.scramble(key, [child, 0, 0, 1])
+    key = [words[0], words[1]]
+  }
+
+  philox.scramble(key, [position / 4, u64(index), 0, 0])[position % 4]
+}
+
+type Move = step | jump_near(u8) | jump_far(u64)
+
+test "steps and jumps agree with the plain version" (
+  seed: u64,
+  children: List<u64>,
+  index: TrialIndex,
+  moves: List<Move>,
+) {
+  var stream = Stream.new(seed)
+  for child in children { stream = stream.child(child) }
+
+  var trial = stream.trial(index), position: u64 = 0
+  for move in moves {
+    match move {
+      :step => {}
+      :jump_near(to) => position = to
+      :jump_far(to) => position = to
+    }
+
+    if move is not :step { trial.jump_to(position) }
+    expected = plain_raw(seed, children, index, position)
+    expect trial.raw() == expected and stream.raw_at(index, position) == expected
+    position = position +% 1
+    expect trial.position == position
+  }
+}
+
+test "jumping gives the same raw value as stepping" {
+  stream = Stream.new(2027)
+  var stepped = stream.trial(5)
+  for position in 0..1000 {
+    var jumped = stream.trial(5)
+    jumped.jump_to(u64(position))
+    expect jumped.raw() == stepped.raw()
+  }
+}
+
+test "the last position is followed by the first" {
+  stream = Stream.new(1)
+  var trial = stream.trial(Int.max_value())
+  trial.jump_to(u64.max_value())
+  expect trial.raw() == plain_raw(1, [], Int.max_value(), u64.max_value())
+  expect trial.raw() == stream.raw_at(Int.max_value(), 0)
+}
+
+// Small numbers are the ones that people use, and that would collide if two were added or swapped.
+test "nearby seeds, streams, trials and positions share no value" {
+  var streams = List<Stream>()
+  for seed in 0..4 {
+    root = Stream.new(u64(seed))
+    streams.push(root)
+    for child in 0..4 {
+      streams.push(root.child(u64(child)))
+      for grandchild in 0..4 { streams.push(root.child(u64(child)).child(u64(grandchild))) }
+    }
+  }
+
+  var seen = Set<u64>()
+  for stream in streams {
+    for index in 0..8 {
+      var trial = stream.trial(index)
+      for _ in 0..16 { seen.add(trial.raw()) }
+    }
+  }
+
+  expect seen.size == streams.size * 8 * 16
+}
