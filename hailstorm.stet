@@ -2,12 +2,14 @@
 //
 // A seed makes a Stream. A stream has numbered child streams and numbered trials, and a trial has a
 // raw value at each numbered position. Each value is worked out from those numbers alone, so there
-// is no state to share, and nothing has to be stepped through.
+// is no state to share, and nothing has to be stepped through. Every kind of draw takes exactly one
+// position.
 
 pub module
 
 import hint
 import ./philox { Block, Key }
+import ./uniform
 
 pub type TrialIndex = Int where it >= 0
 
@@ -31,6 +33,7 @@ pub type Trial {
 // Changing these, or the order of a counter's words, would change every user's results.
 const for_values: u64 = 0
 const for_children: u64 = 1
+const for_spares: u64 = 2
 
 pub fn Stream.new(seed: u64) -> Stream { Stream { key: [seed, 0] } }
 
@@ -64,6 +67,13 @@ inline fn Stream.block(self, index: TrialIndex, number: u64) -> Block {
   philox.scramble(@key, [number, u64(index), 0, for_values])
 }
 
+// A draw that has to reject its raw value tries again with these, and not with the values that
+// follow it, so that later draws keep their positions.
+fn Stream.spares(self, index: TrialIndex, position: u64, attempt: u64) -> Block {
+  hint.no_inline()
+  philox.scramble(@key, [position, u64(index), attempt, for_spares])
+}
+
 // Keeps each draw from carrying a copy of Philox of its own.
 fn Stream.block_out_of_line(self, index: TrialIndex, number: u64) -> Block {
   hint.no_inline()
@@ -94,6 +104,32 @@ pub inline fn Trial.raw(edit self) -> u64 {
   value = @block[@position % 4]
   @position = @position +% 1
   value
+}
+
+// Draws a multiple of 2^-53 that's at least 0 and less than 1. All are equally likely.
+pub inline fn Trial.uniform(edit self) -> F64 {
+  claim 0.0 <= result < 1.0
+  claim @is_one_step_after(old self)
+  claim never allocates
+  claim never panics
+
+  uniform.fraction(@raw())
+}
+
+// Draws a whole number from 0 to `limit - 1`. All are equally likely, however large the limit is.
+pub inline fn Trial.below(edit self, limit: Int) -> Int {
+  require limit > 0
+  claim 0 <= result < limit
+  claim @is_one_step_after(old self)
+  claim never allocates
+
+  position = @position
+  var value = @raw(), attempt: u64 = 0
+  loop {
+    if uniform.below(value, limit) is some(number) { return number }
+    value = @stream.spares(@index, position, attempt)[0]
+    attempt += 1
+  }
 }
 
 pub spec fn Trial.is_one_step_after(self, before: Trial) -> Bool {

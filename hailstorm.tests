@@ -1,3 +1,5 @@
+import ./statistics { fits_evenly }
+
 // The plain version keeps no block, and scrambles once for every value.
 fn plain_raw(seed: u64, children: [u64], index: TrialIndex, position: u64) -> u64 {
   var key: [u64; 2] = [seed, 0]
@@ -75,4 +77,45 @@ test "nearby seeds, streams, trials and positions share no value" {
   }
 
   expect seen.size == streams.size * 8 * 16
+}
+
+test "uniform draws are spread evenly" {
+  var trial = Stream.new(1).trial(0), counts = List.filled(100, 0)
+  for _ in 0..100_000 {
+    counts[(trial.uniform() * 100.0).to_int() else panic("not finite")] += 1
+  }
+
+  expect fits_evenly(counts)
+}
+
+// Without rejection, two thirds of the numbers below this limit would have three raw values each,
+// and the rest two.
+test "whole numbers are spread evenly, even below a huge limit" {
+  limit = each(6, 3 << 61)
+  var trial = Stream.new(2).trial(0), counts = List.filled(6, 0)
+  for _ in 0..30_000 { counts[trial.below(limit) % 6] += 1 }
+  expect fits_evenly(counts)
+  expect trial.position == 30_000
+}
+
+type Neighbor = seed | child | parent | trial | position
+
+test "a draw says nothing about its neighbor's" {
+  neighbor = each(Neighbor.all)
+  root = Stream.new(3)
+  var counts = List.filled(64, 0)
+  for index in 0..20_000 {
+    n = u64(index)
+    (a, b) = match neighbor {
+      :seed => (Stream.new(2 * n).raw_at(0, 0), Stream.new(2 * n + 1).raw_at(0, 0))
+      :child => (root.child(2 * n).raw_at(0, 0), root.child(2 * n + 1).raw_at(0, 0))
+      :parent => (root.raw_at(0, 4 * n), root.child(n).raw_at(0, 0))
+      :trial => (root.raw_at(2 * index, 0), root.raw_at(2 * index + 1, 0))
+      :position => (root.raw_at(index, 0), root.raw_at(index, 1))
+    }
+
+    counts[(a >> 61) * 8 + (b >> 61)] += 1
+  }
+
+  expect fits_evenly(counts)
 }
