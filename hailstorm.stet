@@ -10,6 +10,7 @@ pub module
 import hint
 import ./philox { Block, Key }
 import ./uniform
+import ./ziggurat
 
 pub type TrialIndex = Int where it >= 0
 
@@ -130,6 +131,21 @@ pub inline fn Trial.below(edit self, limit: Int) -> Int {
     value = @stream.spares(@index, position, attempt)[0]
     attempt += 1
   }
+}
+
+// Draws from the normal distribution with a mean of 0 and a standard deviation of 1.
+pub inline fn Trial.normal(edit self) -> F64 {
+  claim @is_one_step_after(old self)
+  claim never allocates
+
+  position = @position
+  value = @raw()
+  ziggurat.quick_normal(value) else @stream.slow_normal(@index, position, value)
+}
+
+fn Stream.slow_normal(self, index: TrialIndex, position: u64, value: u64) -> F64 {
+  hint.no_inline()
+  ziggurat.normal(value, attempt => @spares(index, position, attempt))
 }
 
 pub spec fn Trial.is_one_step_after(self, before: Trial) -> Bool {

@@ -1,4 +1,4 @@
-import ./statistics { fits_evenly }
+import ./statistics { fits_evenly, normal_odds_above }
 
 // The plain version keeps no block, and scrambles once for every value.
 fn plain_raw(seed: u64, children: [u64], index: TrialIndex, position: u64) -> u64 {
@@ -96,6 +96,31 @@ test "whole numbers are spread evenly, even below a huge limit" {
   for _ in 0..30_000 { counts[trial.below(limit) % 6] += 1 }
   expect fits_evenly(counts)
   expect trial.position == 30_000
+}
+
+test "normal draws follow the bell curve" {
+  var trial = Stream.new(4).trial(0), counts = List.filled(200, 0)
+  for _ in 0..200_000 {
+    counts[(normal_odds_above(trial.normal()) * 200.0).to_int() else panic("not finite")] += 1
+  }
+
+  expect fits_evenly(counts)
+}
+
+test "jumping gives the same draws as stepping, even those that reject a value" {
+  stream = Stream.new(5)
+  var normals = stream.trial(0), numbers = stream.trial(0), slow_normals = 0
+  for step in 0..5000 {
+    position = u64(step)
+    var jumped = stream.trial(0)
+    jumped.jump_to(position)
+    expect jumped.normal() == normals.normal()
+    jumped.jump_to(position)
+    expect jumped.below(3 << 61) == numbers.below(3 << 61)
+    if ziggurat.quick_normal(stream.raw_at(0, position)) is none { slow_normals += 1 }
+  }
+
+  expect slow_normals > 5
 }
 
 type Neighbor = seed | child | parent | trial | position

@@ -22,5 +22,8 @@ pub fn fits_evenly(counts: [Int]) -> Bool {
   fits(counts, List.filled(counts.size, 1.0 / F64(counts.size)))
 }
 
+pub fn normal_odds_above(x: F64) -> F64 { (x / 2.0.sqrt()).erfc() / 2.0 }
+
+expect normal_odds_above(1.959964).is_near(0.025, 1e-8)
 expect fits_evenly([1020, 985, 1031, 964])
 expect not fits_evenly([1150, 985, 1031, 834])
