@@ -10,9 +10,12 @@ pub module
 import hint
 import ./philox { Block, Key }
 import ./uniform
+import ./weighted
 import ./ziggurat
 
 pub type TrialIndex = Int where it >= 0
+pub type WeightedTable = weighted.WeightedTable
+pub type WeightError = weighted.WeightError
 
 // A stream never changes, so any number of threads can use the same one.
 pub type Stream { key: Key }
@@ -146,6 +149,14 @@ pub inline fn Trial.normal(edit self) -> F64 {
 fn Stream.slow_normal(self, index: TrialIndex, position: u64, value: u64) -> F64 {
   hint.no_inline()
   ziggurat.normal(value, attempt => @spares(index, position, attempt))
+}
+
+// Draws an index into the weights that the table was made from, in constant time.
+pub inline fn Trial.choose(edit self, choices: WeightedTable) -> Int {
+  claim @is_one_step_after(old self)
+  claim never allocates
+
+  choices.outcome_of(@raw())
 }
 
 pub spec fn Trial.is_one_step_after(self, before: Trial) -> Bool {

@@ -1,4 +1,4 @@
-import ./statistics { fits_evenly, normal_odds_above }
+import ./statistics { fits, fits_evenly, normal_odds_above }
 
 // The plain version keeps no block, and scrambles once for every value.
 fn plain_raw(seed: u64, children: [u64], index: TrialIndex, position: u64) -> u64 {
@@ -105,6 +105,14 @@ test "normal draws follow the bell curve" {
   }
 
   expect fits_evenly(counts)
+}
+
+test "weighted choices follow their weights" {
+  choices = WeightedTable.new([60, 0, 25, 14, 1])
+  var trial = Stream.new(6).trial(0), counts = List.filled(5, 0)
+  for _ in 0..50_000 { counts[trial.choose(choices)] += 1 }
+  expect counts.remove(1) == 0
+  expect fits(counts, [0.60, 0.25, 0.14, 0.01])
 }
 
 test "jumping gives the same draws as stepping, even those that reject a value" {

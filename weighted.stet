@@ -1,0 +1,100 @@
+// Weighted choices in constant time, by Walker's alias method.
+//
+// Think of each of the 2^64 raw values as a ticket. Each outcome is given its share of them, and
+// they are then dealt into equal columns so that no column holds more than two outcomes. It's all
+// done in whole numbers, so no ticket is lost to rounding.
+
+const all_tickets: i128 = 1 << 64
+
+// Why a list of weights can't make a table. `negative` holds the weight's index.
+pub type WeightError = negative(Int) | no_weight | total_too_large
+
+WeightError is Shown {
+  fn text(self) -> Text {
+    match self {
+      :negative(index) => "the weight at index {index} is negative"
+      :no_weight => "no weight is above zero"
+      :total_too_large => "the weights add up to more than 2^63 - 1"
+    }
+  }
+}
+
+// The tickets below `cut` belong to the outcome with this column's index, and the rest to `alias`.
+type Column { cut: u64, alias: Size }
+
+// A table never changes, so any number of threads can use the same one.
+//
+// A ticket's top bits are its column, and `shift` drops the others.
+pub type WeightedTable { pub readonly size: Size, shift: Shift, columns: List<Column> }
+  where columns.size == 1 << (64 - shift)
+
+type Shift = Int where 1 <= it <= 63
+
+// Prepares a table, in time and memory that are proportional to the number of weights. Each index's
+// odds are its weight over the total, to within 2^-64.
+pub fn WeightedTable.new(weights: [Int]) -> WeightedTable fails WeightError {
+  claim fails == (weights.any(weight => weight < 0) or not (0 < weights.sum() <= Int.max_value()))
+  claim if succeeds { result.size == weights.size }
+
+  total = total_weight(weights)
+
+  // There are at least two columns, since a shift by 64 isn't defined.
+  shift = 64 - max(1, (weights.size - 1).bit_width())
+  var tickets = share_tickets(weights, total)
+  tickets.grow_to(1 << (64 - shift), 0)
+  WeightedTable { size: weights.size, shift, columns: deal(tickets, shift) }
+}
+
+// Returns the outcome that holds this ticket.
+pub inline fn WeightedTable.outcome_of(self, ticket: u64) -> Int {
+  claim never allocates
+
+  index = Int(ticket >> @shift)
+  column = @columns[index]
+  if ticket < column.cut { index } else { column.alias }
+}
+
+fn total_weight(weights: [Int]) -> Int fails WeightError {
+  var total = 0
+  for index, weight in weights {
+    if weight < 0 { fail :negative(index) }
+    total = total.checked_add(weight) else fail :total_too_large
+  }
+
+  if total == 0 { fail :no_weight }
+  total
+}
+
+// It rounds the running total and not each share, so that the shares add up to all the tickets.
+fn share_tickets(weights: [Int], total: Int) -> List<i128> {
+  var tickets = List<i128>(), weight_so_far = 0, tickets_so_far = i128(0)
+  for weight in weights {
+    weight_so_far += weight
+    due = all_tickets * weight_so_far / total
+    tickets.push(due - tickets_so_far)
+    tickets_so_far = due
+  }
+
+  tickets
+}
+
+// Tops up the column of each outcome that can't fill it from one that can, in Vose's order.
+fn deal(take tickets: List<i128>, shift: Shift) -> List<Column> {
+  capacity = i128(1) << shift
+
+  // An outcome that's left with exactly one column's worth keeps the column that it starts with.
+  var columns = List.filled_by(tickets.size, index => Column { cut: 0, alias: index })
+  var short = List<Size>(), ample = List<Size>()
+  for index, count in tickets {
+    if count < capacity { short.push(index) } else { ample.push(index) }
+  }
+
+  while short.pop() is some(index) {
+    alias = ample.pop() else panic("the tickets fill the columns exactly")
+    columns[index] = Column { cut: u64(capacity * index + tickets[index]), alias }
+    tickets[alias] -= capacity - tickets[index]
+    if tickets[alias] < capacity { short.push(alias) } else { ample.push(alias) }
+  }
+
+  columns
+}
