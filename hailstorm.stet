@@ -8,6 +8,7 @@
 pub module
 
 import hint
+import parallel
 import ./philox { Block, Key }
 import ./uniform
 import ./weighted
@@ -39,6 +40,9 @@ const for_values: u64 = 0
 const for_children: u64 = 1
 const for_spares: u64 = 2
 
+// Runs are cut into this many parts whatever the number of cores, so the cuts never move.
+const parts_per_run = 1024
+
 pub fn Stream.new(seed: u64) -> Stream { Stream { key: [seed, 0] } }
 
 // Returns a stream that's unrelated to this one and to its other children. It can be split again.
@@ -65,6 +69,50 @@ pub fn Stream.raw_at(self, index: TrialIndex, position: u64) -> u64 {
   claim never panics
 
   @block(index, position / 4)[position % 4]
+}
+
+// Runs `count` trials on all cores, from index `first` on, and adds up what `amount` returns for
+// them. No such sum can overflow an i128, so the totals of a run's batches always add up to the
+// run's.
+pub inline fn Stream.total<E>(
+  self,
+  count: Int,
+  amount: pure fn(edit Trial) -> Int fails E,
+  first: TrialIndex = 0,
+) -> i128 fails E {
+  @fold(
+    count,
+    i128(0),
+    (edit sum, edit trial) => { sum += amount(edit trial) },
+    (edit sum, take later) => { sum += later },
+    first,
+  )
+}
+
+// Like `total`, for a tally of your own. The run is cut into parts. Each part starts with a copy of
+// `empty` and calls `add` for its trials in order, and then `join` merges the parts in order.
+//
+// If calls fail, the run fails as the trial with the lowest index did.
+pub inline fn Stream.fold<Tally: Owned + Copy, E>(
+  self,
+  count: Int,
+  empty: Tally,
+  add: pure fn(edit Tally, edit Trial) fails E,
+  join: pure fn(edit Tally, take Tally),
+  first: TrialIndex = 0,
+) -> Tally fails E {
+  require count >= 0, count - 1 <= Int.max_value() - first
+
+  parallel.fold(
+    count,
+    parts_per_run,
+    empty,
+    (edit tally, offset) => {
+      var trial = @trial(first + offset)
+      add(edit tally, edit trial)
+    },
+    (edit tally, take later) => join(edit tally, later),
+  )
 }
 
 inline fn Stream.block(self, index: TrialIndex, number: u64) -> Block {

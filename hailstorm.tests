@@ -152,3 +152,62 @@ test "a draw says nothing about its neighbor's" {
 
   expect fits_evenly(counts)
 }
+
+// The number of draws varies, and so does the sign.
+fn damage(edit trial: Trial) -> Int {
+  var cents = 0
+  for _ in 0..trial.below(7) { cents += trial.below(2_000_000) - 500_000 }
+  cents
+}
+
+fn plain_total(stream: Stream, first: TrialIndex, count: Int) -> i128 {
+  var sum = i128(0)
+  for offset in 0..count {
+    var trial = stream.trial(first + offset)
+    sum += damage(edit trial)
+  }
+
+  sum
+}
+
+type BatchSize = Int where 0 <= it <= 3000
+
+test "a total is that of a plain loop, however it's split into batches" (
+  seed: u64,
+  first: u32,
+  early: BatchSize,
+  late: BatchSize,
+) {
+  stream = Stream.new(seed)
+  expected = plain_total(stream, first, early + late)
+  expect stream.total(early + late, damage, first) == expected
+  expect stream.total(late, damage, first + early) + stream.total(early, damage, first) == expected
+}
+
+test "a fold sees each trial once, in order and at position 0" {
+  count = each(0, 1, 1023, 1024, 1025, 5000)
+  first = each(0, 17, Int.max_value() - 4999)
+  seen = Stream.new(7).fold(
+    count,
+    List<(Int, u64)>(),
+    (edit list, edit trial) => list.push((trial.index, trial.position)),
+    (edit list, take later) => list.append(later),
+    first,
+  )
+
+  expect seen == List.filled_by(count, offset => (first + offset, u64(0)))
+}
+
+test "a total can pass the range of an Int" {
+  amount = each(Int.max_value(), Int.min_value())
+  expect Stream.new(8).total(5000, (edit _) => amount) == i128(amount) * 5000
+}
+
+data Refused { index: Int }
+
+test "a run fails as its first failing trial did" {
+  expect Stream.new(9).total(5000, (edit trial) => {
+    if trial.index % 1000 == 999 { fail Refused { index: trial.index } }
+    1
+  }) fails Refused { index: 999 }
+}
