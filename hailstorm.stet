@@ -43,6 +43,9 @@ const for_spares: u64 = 2
 // Runs are cut into this many parts whatever the number of cores, so the cuts never move.
 const parts_per_run = 1024
 
+// How many trials are started together. Anything from 16 to 128 is about as fast.
+const group_size = 32
+
 pub fn Stream.new(seed: u64) -> Stream { Stream { key: [seed, 0] } }
 
 // Returns a stream that's unrelated to this one and to its other children. It can be split again.
@@ -104,15 +107,43 @@ pub inline fn Stream.fold<Tally: Owned + Copy, E>(
   require count >= 0, count - 1 <= Int.max_value() - first
 
   parallel.fold(
-    count,
+    parts_per_run,
     parts_per_run,
     empty,
-    (edit tally, offset) => {
-      var trial = @trial(first + offset)
-      add(edit tally, edit trial)
+    (edit tally, part) => {
+      start = trials_before(part, count)
+      end = trials_before(part + 1, count)
+      if start < end {
+        @each_trial(first + start, end - start, (edit trial) => add(edit tally, edit trial))
+      }
     },
     (edit tally, take later) => join(edit tally, later),
   )
+}
+
+fn trials_before(part: Int, count: Int) -> Int { Int(i128(count) * part / parts_per_run) }
+
+// A block is a long chain of multiplications. Making a group's first blocks before any are used
+// lets the processor overlap those chains, where each trial would otherwise wait for its own.
+inline fn Stream.each_trial<E>(self, first: TrialIndex, count: Int, visit: fn(edit Trial) fails E)
+    fails E {
+  var blocks = [[u64(0); 4]; group_size]
+  for done in 0..count by group_size {
+    start = first + done
+    size = min(group_size, count - done)
+    for k in 0..size { blocks[k] = @block(start + k, 0) }
+    for k in 0..size {
+      var trial = Trial {
+        stream: self,
+        index: start + k,
+        position: 0,
+        block_number: 0,
+        block: blocks[k],
+      }
+
+      visit(edit trial)
+    }
+  }
 }
 
 inline fn Stream.block(self, index: TrialIndex, number: u64) -> Block {

@@ -170,6 +170,12 @@ fn plain_total(stream: Stream, first: TrialIndex, count: Int) -> i128 {
   sum
 }
 
+test "a long run's total is that of a plain loop" {
+  // Each part has a full group and a partial one.
+  count = parts_per_run * (group_size + 5) + 7
+  expect Stream.new(1).total(count, damage, 11) == plain_total(Stream.new(1), 11, count)
+}
+
 type BatchSize = Int where 0 <= it <= 3000
 
 test "a total is that of a plain loop, however it's split into batches" (

@@ -37,7 +37,7 @@ fn Tally.add_storm(edit self, climate: Climate, edit trial: Trial) {
 }
 
 // Of two storms that tie for worst, the earlier is kept.
-fn Tally.join(edit self, later: Tally) {
+inline fn Tally.join(edit self, later: Tally) {
   @damage += later.damage
   @payouts += later.payouts
   @claims += later.claims
