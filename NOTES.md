@@ -14,3 +14,10 @@
 5. Draws have the odds that I asked for, and an outcome that I gave no weight never happens.
 6. A draw allocates nothing, and threads share nothing that changes, so a billion simple storms take
    seconds.
+7. A seed gives me the same numbers after I update the package.
+
+## Other rules
+- A trial's positions form a cycle: position 0 follows 2^64 - 1.
+- A run that fails does so with the failure of its lowest trial, on any number of cores.
+- A negative count or index, a run that would pass index 2^63 - 1, and `below` with a limit under 1
+  are the caller's mistakes, and panic.

@@ -217,3 +217,31 @@ test "a run fails as its first failing trial did" {
     1
   }) fails Refused { index: 999 }
 }
+
+// Users keep seeds in place of results, so these must never change. They were worked out by a
+// separate program, in Python.
+test "a seed gives the numbers that it always has" {
+  stream = Stream.new(2027).child(3)
+  var sample = stream.trial(41)
+  expect sample.raw() == 0xe467_c945_77d4_b062
+  expect sample.uniform() == 0.5025330895465397
+  expect sample.below(1000) == 373
+  expect sample.normal().is_near(0.6048368888874207, 1e-12)
+
+  // These include rejected values, and four draws from the normal curve's tails.
+  expect stream.total(1000, (edit trial) => trial.below(3 << 61)) == 3545128965284937740075
+  expect 749_780_722 == stream.total(100_000, (edit trial) => {
+    (trial.normal() * 1e6).to_int() else panic("not finite")
+  })
+}
+
+// These were recorded from this package, since they depend on the last bits of its ziggurat and on
+// the order in which a table is dealt.
+test "normal draws and choices are the same to the last bit" {
+  stream = Stream.new(2027).child(3)
+  expect stream.total(100_000, (edit trial) => Int.wrap(trial.normal().bits()))
+    == 2308411364862035663404
+
+  choices = WeightedTable.new([55, 28, 0, 12, 4, 1])
+  expect stream.total(1000, (edit trial) => trial.choose(choices) * trial.index) == 417_260
+}
