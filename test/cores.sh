@@ -1,0 +1,25 @@
+#!/bin/sh
+# Runs the built demo on real threads, which the other tests don't have.
+set -e
+work=$(mktemp -d)
+trap 'rm -r "$work"' EXIT
+stet build demo/main.stet -o "$work/hail" --quiet
+
+# The count is prime, so the parts and the groups come out uneven.
+STET_CORES=1 "$work/hail" --storms 20000003 > "$work/one-core"
+for cores in 2 3 4 7 16; do
+  STET_CORES=$cores "$work/hail" --storms 20000003 > "$work/more-cores"
+  diff "$work/one-core" "$work/more-cores"
+done
+
+# This is the report in README.md.
+"$work/hail" --storms 1000000000 > "$work/billion"
+diff - "$work/billion" <<'END'
+Storms           1,000,000,000
+Claims           276,138,219
+Total damage     $22,360,233,906,006.91
+Total payouts    $12,663,133,418,200.43
+Payout a storm   $12,663.13
+Worst storm      $399,998.82, at index 240,363,055
+                 egg-sized hail on 100.00% of the ripening vines
+END

@@ -1,0 +1,74 @@
+// Checks the draws' odds at a size that only optimized code can reach.
+import hailstorm { Stream, Trial, WeightedTable }
+
+const draws = 200_000_000
+
+fn count_bins(stream: Stream, bins: Size, bin_of: pure fn(edit Trial) -> Int) -> List<Int> {
+  stream.fold(
+    draws,
+    List.filled(bins, 0),
+    (edit counts, edit trial) => { counts[bin_of(edit trial)] += 1 },
+    (edit counts, take later) => {
+      for bin, count in later { counts[bin] += count }
+    },
+  )
+}
+
+// Says whether Pearson's chi-squared is within four standard deviations of its mean.
+fn fits(name: Str, counts: [Int], odds_of: fn(Int) -> F64) -> Bool {
+  var chi_squared = 0.0
+  for bin, count in counts {
+    expected = F64(draws) * odds_of(bin)
+    chi_squared += (F64(count) - expected).powi(2) / expected
+  }
+
+  freedom = F64(counts.size - 1)
+  deviations = (chi_squared - freedom) / (2.0 * freedom).sqrt()
+  Console.print("{name}: {deviations.to_fixed(2)} standard deviations")
+  deviations.abs() < 4.0
+}
+
+fn floor(x: F64) -> Int { x.floor().to_int() else panic("a draw isn't finite") }
+
+fn uniform_pairs_fit(stream: Stream) -> Bool {
+  counts = count_bins(stream, 1024, (edit trial) => {
+    floor(trial.uniform() * 32.0) * 32 + floor(trial.uniform() * 32.0)
+  })
+
+  fits("pairs of uniform draws", counts, _ => 1.0 / 1024.0)
+}
+
+// The bins are 0.01 wide from -5 to 5, and the two at the ends also take what's beyond.
+fn normals_fit(stream: Stream) -> Bool {
+  counts = count_bins(stream, 1000, (edit trial) => {
+    (floor(trial.normal() * 100.0) + 500).clamp(0, 999)
+  })
+
+  fits("normal draws", counts, bin => odds_from_bin(bin) - odds_from_bin(bin + 1))
+}
+
+fn odds_from_bin(bin: Int) -> F64 {
+  match bin {
+    0 => 1.0
+    1000 => 0.0
+    else => (F64(bin - 500) / 100.0 / 2.0.sqrt()).erfc() / 2.0
+  }
+}
+
+fn choices_fit(stream: Stream) -> Bool {
+  weights = List.filled_by(1000, i => 1_000_000 / (i + 1))
+  total = F64(weights.sum())
+  choices = WeightedTable.new(weights)
+  counts = count_bins(stream, weights.size, (edit trial) => trial.choose(choices))
+  fits("weighted choices", counts, bin => F64(weights[bin]) / total)
+}
+
+fn main() -> u8 {
+  root = Stream.new(1)
+  results = [
+    uniform_pairs_fit(root.child(0)),
+    normals_fit(root.child(1)),
+    choices_fit(root.child(2)),
+  ]
+  if results.has(false) { 1 } else { 0 }
+}
