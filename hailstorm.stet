@@ -232,6 +232,7 @@ fn Stream.slow_normal(self, index: TrialIndex, position: u64, value: u64) -> F64
 
 // Draws an index into the weights that the table was made from, in constant time.
 pub inline fn Trial.choose(edit self, choices: WeightedTable) -> Int {
+  claim result == choices.outcome_of(@stream.raw_at(@index, old @position))
   claim @is_one_step_after(old self)
   claim never allocates
 

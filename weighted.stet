@@ -36,6 +36,13 @@ pub fn WeightedTable.new(weights: [Int]) -> WeightedTable fails WeightError {
   claim fails == (weights.any(weight => weight < 0) or not (0 < weights.sum() <= Int.max_value()))
   claim if succeeds { result.size == weights.size }
 
+  // Whatever is drawn is in the list, and has some weight.
+  claim if succeeds {
+    every ticket: u64 {
+      0 <= result.outcome_of(ticket) < weights.size and weights[result.outcome_of(ticket)] > 0
+    }
+  }
+
   total = total_weight(weights)
 
   // There are at least two columns, since a shift by 64 isn't defined.
@@ -67,8 +74,19 @@ fn total_weight(weights: [Int]) -> Int fails WeightError {
 
 // It rounds the running total and not each share, so that the shares add up to all the tickets.
 fn share_tickets(weights: [Int], total: Int) -> List<i128> {
+  require total > 0
+  claim result.size == weights.size
+  claim every i, weight in weights {
+    if weight == 0 { result[i] == 0 }
+  }
+
   var tickets = List<i128>(), weight_so_far = 0, tickets_so_far = i128(0)
-  for weight in weights {
+  for at, weight in weights {
+    invariant tickets.size == at and tickets_so_far == all_tickets * weight_so_far / total
+    invariant every i in 0..at {
+      if weights[i] == 0 { tickets[i] == 0 }
+    }
+
     weight_so_far += weight
     due = all_tickets * weight_so_far / total
     tickets.push(due - tickets_so_far)
@@ -80,16 +98,32 @@ fn share_tickets(weights: [Int], total: Int) -> List<i128> {
 
 // Tops up the column of each outcome that can't fill it from one that can, in Vose's order.
 fn deal(take tickets: List<i128>, shift: Shift) -> List<Column> {
+  claim result.size == (old tickets).size
+  claim every i, column in result { column.serves_only_holders(i, shift, old tickets) }
+
+  spec shares = tickets
   capacity = i128(1) << shift
 
   // An outcome that's left with exactly one column's worth keeps the column that it starts with.
   var columns = List.filled_by(tickets.size, index => Column { cut: 0, alias: index })
   var short = List<Size>(), ample = List<Size>()
   for index, count in tickets {
+    invariant every i in short { i < tickets.size and tickets[i] < capacity }
+    invariant every i in ample { i < tickets.size and shares[i] > 0 }
+    invariant every i in 0..index { short.has(i) or shares[i] > 0 }
+
     if count < capacity { short.push(index) } else { ample.push(index) }
   }
 
   while short.pop() is some(index) {
+    invariant tickets.size == shares.size and columns.size == shares.size
+    invariant every i, count in tickets { count <= shares[i] }
+    invariant every i in short { i < tickets.size and tickets[i] < capacity }
+    invariant every i in ample { i < tickets.size and shares[i] > 0 }
+    invariant every i, column in columns {
+      short.has(i) or column.serves_only_holders(i, shift, shares)
+    }
+
     alias = ample.pop() else panic("the tickets fill the columns exactly")
     columns[index] = Column { cut: u64(capacity * index + tickets[index]), alias }
     tickets[alias] -= capacity - tickets[index]
@@ -97,4 +131,12 @@ fn deal(take tickets: List<i128>, shift: Shift) -> List<Column> {
   }
 
   columns
+}
+
+// Whether the column at this index gives tickets only to outcomes whose share has some.
+spec fn Column.serves_only_holders(self, index: Int, shift: Shift, shares: [i128]) -> Bool {
+  @alias < shares.size
+    and shares[@alias] > 0
+    and 0 <= index < shares.size
+    and (@cut <= (1 << shift) * index or shares[index] > 0)
 }
