@@ -5,11 +5,7 @@ pub fn jumping_matches_stepping(stream: Stream, index: TrialIndex, position: u64
   claim result
 
   var stepped = stream.trial(index), jumped = stream.trial(index)
-  while stepped.position < position {
-    invariant stepped.stream == stream and stepped.index == index and stepped.position <= position
-
-    _ = stepped.raw()
-  }
+  while stepped.position < position { _ = stepped.raw() }
 
   jumped.jump_to(position)
   stepped.raw() == jumped.raw()

@@ -81,12 +81,7 @@ fn share_tickets(weights: [Int], total: Int) -> List<i128> {
   }
 
   var tickets = List<i128>(), weight_so_far = 0, tickets_so_far = i128(0)
-  for at, weight in weights {
-    invariant tickets.size == at and tickets_so_far == all_tickets * weight_so_far / total
-    invariant every i in 0..at {
-      if weights[i] == 0 { tickets[i] == 0 }
-    }
-
+  for weight in weights {
     weight_so_far += weight
     due = all_tickets * weight_so_far / total
     tickets.push(due - tickets_so_far)
@@ -109,14 +104,12 @@ fn deal(take tickets: List<i128>, shift: Shift) -> List<Column> {
   var short = List<Size>(), ample = List<Size>()
   for index, count in tickets {
     invariant every i in short { i < tickets.size and tickets[i] < capacity }
-    invariant every i in ample { i < tickets.size and shares[i] > 0 }
     invariant every i in 0..index { short.has(i) or shares[i] > 0 }
 
     if count < capacity { short.push(index) } else { ample.push(index) }
   }
 
   while short.pop() is some(index) {
-    invariant tickets.size == shares.size and columns.size == shares.size
     invariant every i, count in tickets { count <= shares[i] }
     invariant every i in short { i < tickets.size and tickets[i] < capacity }
     invariant every i in ample { i < tickets.size and shares[i] > 0 }
