@@ -7,7 +7,6 @@
 
 pub module
 
-import hint
 import parallel
 import ./philox { Block, Key }
 import ./uniform
@@ -153,14 +152,7 @@ inline fn Stream.block(self, index: TrialIndex, number: u64) -> Block {
 // A draw that has to reject its raw value tries again with these, and not with the values that
 // follow it, so that later draws keep their positions.
 fn Stream.spares(self, index: TrialIndex, position: u64, attempt: u64) -> Block {
-  hint.no_inline()
   philox.scramble(@key, [position, u64(index), attempt, for_spares])
-}
-
-// Keeps each draw from carrying a copy of Philox of its own.
-fn Stream.block_out_of_line(self, index: TrialIndex, number: u64) -> Block {
-  hint.no_inline()
-  @block(index, number)
 }
 
 // Moves to any position, forward or back, in constant time.
@@ -181,7 +173,7 @@ pub inline fn Trial.raw(edit self) -> u64 {
 
   if @position / 4 != @block_number {
     @block_number = @position / 4
-    @block = @stream.block_out_of_line(@index, @block_number)
+    @block = @stream.block(@index, @block_number)
   }
 
   value = @block[@position % 4]
@@ -226,7 +218,6 @@ pub inline fn Trial.normal(edit self) -> F64 {
 }
 
 fn Stream.slow_normal(self, index: TrialIndex, position: u64, value: u64) -> F64 {
-  hint.no_inline()
   ziggurat.normal(value, attempt => @spares(index, position, attempt))
 }
 

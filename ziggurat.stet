@@ -4,7 +4,6 @@
 // point along it. For 99.6% of values the layer above reaches past that point, so the point is
 // under the curve and is the answer. The bottom layer's overhang stands for the tail.
 
-import arrays
 import math { pi }
 import ./philox { Block }
 import ./uniform
@@ -19,7 +18,7 @@ const layer_area =
 
 // Layer i is widths[i] wide, and above the bottom one, it runs from heights[i] to heights[i + 1].
 const widths: [F64; layers + 1] = layer_widths()
-const heights: [F64; layers + 1] = arrays.map(widths, width => density(width))
+const heights: [F64; layers + 1] = layer_heights()
 
 fn density(x: F64) -> F64 { (-0.5 * x * x).exp() }
 
@@ -32,6 +31,12 @@ fn layer_widths() -> [F64; layers + 1] {
     found[i + 1] = (-2.0 * top.ln()).sqrt()
   }
 
+  found
+}
+
+fn layer_heights() -> [F64; layers + 1] {
+  var found = [0.0; layers + 1]
+  for i, width in widths { found[i] = density(width) }
   found
 }
 
