@@ -1,3 +1,88 @@
 # hailstorm
 A counter-based random generator, for simulations that have to give the same answer on any number of
-cores.
+cores. Each value comes from scrambling a key and a counter with Philox4x64-10, so any trial can find
+its own numbers directly, and any stream can split into numbered children. It isn't for secrets.
+
+Add it to your program with `stet add PATH/TO/THIS/FOLDER local/hailstorm`.
+
+```stet
+import local/hailstorm { Stream, Trial, WeightedTable }
+
+const cents_by_size = [50_00, 900_00, 12_000_00]
+
+fn damage(edit trial: Trial, sizes: WeightedTable) -> Int {
+  typical = F64(cents_by_size[trial.choose(sizes)])
+  cents = typical * trial.uniform() * (0.3 * trial.normal()).exp()
+  cents.to_int() else panic("the damage is finite")
+}
+
+fn main() {
+  sizes = WeightedTable.new([80, 17, 3])
+  vineyard = Stream.new(2027).child(4)
+
+  // This runs on all cores.
+  total = vineyard.total(1_000_000, (edit trial) => damage(edit trial, sizes))
+  Console.print("A million storms cost {total} cents.")
+
+  // Any storm can be run again by itself.
+  var storm = vineyard.trial(765_432)
+  Console.print("One of them cost {damage(edit storm, sizes)} cents.")
+}
+```
+
+| Call | What it does |
+|-|-|
+| `Stream.new(seed)` | Makes a stream, which never changes. |
+| `stream.child(number)` | Makes an unrelated stream, which can be split again. |
+| `stream.trial(index)` | Starts that trial at position 0. |
+| `stream.raw_at(index, position)` | Returns one raw value directly. |
+| `stream.total(count, amount, first: 0)` | Runs trials on all cores, and adds their whole numbers in an i128, which can't overflow. |
+| `stream.fold(count, empty, add, join, first: 0)` | The same for a tally of your own, such as a histogram. |
+| `trial.raw()` | Draws 64 random bits. |
+| `trial.uniform()` | Draws a number that's at least 0 and less than 1. |
+| `trial.below(limit)` | Draws a whole number from 0 to `limit - 1`, with no bias. |
+| `trial.normal()` | Draws from the standard normal distribution, by a ziggurat. |
+| `trial.choose(choices)` | Draws an index from a WeightedTable in constant time, by the alias method. |
+| `trial.jump_to(position)` | Moves forward or back in constant time. Every kind of draw takes exactly one position. |
+| `WeightedTable.new(weights)` | Prepares a table. It fails if a weight is negative, or the total isn't from 1 to 2^63 - 1. |
+
+A copy of a trial repeats the original's draws, so pass a trial to a helper with `edit`.
+
+## The demo
+demo/ prices hail cover for a vineyard, with four draws a storm and made-up figures. This run takes
+about 5.5 seconds on four cores of a Xeon server. Set `STET_CORES=1` to get the same report from one.
+
+```text
+$ stet build demo/main.stet -o tmp/hail
+$ tmp/hail --storms 1000000000
+Storms           1,000,000,000
+Claims           276,138,219
+Total damage     $22,360,233,906,006.91
+Total payouts    $12,663,133,418,200.43
+Payout a storm   $12,663.13
+Worst storm      $399,998.82, at index 240,363,055
+                 egg-sized hail on 100.00% of the ripening vines
+```
+
+## What's proved
+- Jumping to a position gives the same raw value as stepping there. That value depends only on the
+  stream, the trial's index and the position, whatever was drawn before.
+- Every draw moves on by exactly one position, and stays in its stream and trial.
+- `uniform` and `below` stay in their ranges.
+- A weighted choice is always an index into the weights, and never one whose weight is 0. A table is
+  refused only for the reasons above.
+
+The compiler also checks that no draw allocates in native code, and that the closures given to `total`
+and `fold` change nothing but their own trial and tally.
+
+## What's only tested
+- Totals match a plain loop however they're split into batches, and the demo's report is the same when
+  it's allowed 1, 2, 3, 4, 7 or 16 cores.
+- Philox gives its published answers, and a seed gives the numbers that were recorded for it.
+- A jump gives the same `normal` and `below` draws as stepping does.
+- Each outcome of a table has its share of the 2^64 raw values, to within one.
+- Uniform, normal and weighted draws pass chi-squared tests of 200 million trials each. Smaller ones
+  cover `below`, and look for links between neighboring seeds, streams, trials and positions. A child's
+  key has 128 random bits, so two streams could match by chance, at odds of about 2^-128 a pair.
+
+The ranges of indexes, counts and limits are checked at run time.
