@@ -80,7 +80,8 @@ and `fold` change nothing but their own trial and tally.
   it's allowed 1, 2, 3, 4, 7 or 16 cores.
 - Philox gives its published answers, and a seed gives the numbers that were recorded for it.
 - A jump gives the same `normal` and `below` draws as stepping does.
-- Each outcome of a table has its share of the 2^64 raw values, to within one.
+- Preparing a table from valid weights never panics, and gives each outcome its share of the 2^64 raw
+  values, to within one.
 - Uniform, normal and weighted draws pass chi-squared tests of 200 million trials each. Smaller ones
   cover `below`, and look for links between neighboring seeds, streams, trials and positions. A child's
   key has 128 random bits, so two streams could match by chance, at odds of about 2^-128 a pair.

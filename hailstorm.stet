@@ -92,7 +92,8 @@ pub inline fn Stream.total<E>(
 }
 
 // Like `total`, for a tally of your own. The run is cut into parts. Each part starts with a copy of
-// `empty` and calls `add` for its trials in order, and then `join` merges the parts in order.
+// `empty` and calls `add` for its trials in order, and then `join` merges the parts in order. So
+// joining `empty` to a tally should change nothing, or it's counted once for every part.
 //
 // If calls fail, the run fails as the trial with the lowest index did.
 pub inline fn Stream.fold<Tally: Owned + Copy, E>(
