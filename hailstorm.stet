@@ -7,7 +7,7 @@
 
 pub module
 
-import parallel
+import ./parts
 import ./philox { Block, Key }
 import ./uniform
 import ./weighted
@@ -38,9 +38,6 @@ pub type Trial {
 const for_values: u64 = 0
 const for_children: u64 = 1
 const for_spares: u64 = 2
-
-// Runs are cut into this many parts whatever the number of cores, so the cuts never move.
-const parts_per_run = 1024
 
 // How many trials are started together. Anything from 16 to 128 is about as fast.
 const group_size = 32
@@ -106,22 +103,15 @@ pub inline fn Stream.fold<Tally: Owned + Copy, E>(
 ) -> Tally fails E {
   require count >= 0, count - 1 <= Int.max_value() - first
 
-  parallel.fold(
-    parts_per_run,
-    parts_per_run,
-    empty,
-    (edit tally, part) => {
-      start = trials_before(part, count)
-      end = trials_before(part + 1, count)
-      if start < end {
-        @each_trial(first + start, end - start, (edit trial) => add(edit tally, edit trial))
-      }
-    },
-    (edit tally, take later) => join(edit tally, later),
-  )
-}
+  parts.fold(count, (start, end) => {
+    var tally = empty
+    if start < end {
+      @each_trial(first + start, end - start, (edit trial) => add(edit tally, edit trial))
+    }
 
-fn trials_before(part: Int, count: Int) -> Int { Int(i128(count) * part / parts_per_run) }
+    tally
+  }, join)
+}
 
 // A block is a long chain of multiplications. Making a group's first blocks before any are used
 // lets the processor overlap those chains, where each trial would otherwise wait for its own.

@@ -172,7 +172,7 @@ fn plain_total(stream: Stream, first: TrialIndex, count: Int) -> i128 {
 
 test "a long run's total is that of a plain loop" {
   // Each part has a full group and a partial one.
-  count = parts_per_run * (group_size + 5) + 7
+  count = 1024 * (group_size + 5) + 7
   expect Stream.new(1).total(count, damage, 11) == plain_total(Stream.new(1), 11, count)
 }
 
@@ -210,6 +210,18 @@ test "a total can pass the range of an Int" {
 }
 
 data Refused { index: Int }
+
+test "a fold fails as its first failing trial did" {
+  count = each(5000, 1_000_000)
+  expect Stream.new(9).fold(
+    count,
+    0,
+    (edit _, edit trial) => {
+      if trial.index % 1000 == 999 { fail Refused { index: trial.index } }
+    },
+    (edit _, take _) => {},
+  ) fails Refused { index: 999 }
+}
 
 test "a run fails as its first failing trial did" {
   expect Stream.new(9).total(5000, (edit trial) => {

@@ -1,0 +1,53 @@
+// Cuts a run into parts, shares them among the cores, and merges what they return.
+import parallel
+
+// A fold has this many parts whatever the number of cores. It joins them in pairs, then the pairs
+// in pairs, and so on. A tally of floats depends on both, so changing either would change its
+// answer.
+const parts_per_fold = 1024
+
+// A range with no more parts and trials than these isn't worth sharing with another core.
+const few_parts = 32
+const few_trials = 4096
+
+// Joins the tallies of the parts of `0..count`. `tally_of` is given a part's start and end, which
+// may be equal.
+pub inline fn fold<Tally: Owned, E>(
+  count: Int,
+  tally_of: pure fn(Int, Int) -> Tally fails E,
+  join: pure fn(edit Tally, take Tally),
+) -> Tally fails E {
+  fold_range(0, parts_per_fold, count, tally_of, join)
+}
+
+// Two halves are joined as soon as both are done, so a core holds about ten tallies at most.
+fn fold_range<Tally: Owned, E>(
+  first_part: Int,
+  parts: Int,
+  count: Int,
+  tally_of: pure fn(Int, Int) -> Tally fails E,
+  join: pure fn(edit Tally, take Tally),
+) -> Tally fails E {
+  decreases parts
+
+  start = trials_before(first_part, count)
+  end = trials_before(first_part + parts, count)
+  if parts <= 1 { return tally_of(start, end) }
+
+  half = parts / 2
+  if parts <= few_parts and end - start <= few_trials {
+    var tally = fold_range(first_part, half, count, tally_of, join)
+    join(edit tally, fold_range(first_part + half, half, count, tally_of, join))
+    return tally
+  }
+
+  var halves =
+    parallel.filled_by(2, k => fold_range(first_part + k * half, half, count, tally_of, join))
+
+  later = halves.remove(1)
+  var tally = halves.remove(0)
+  join(edit tally, later)
+  tally
+}
+
+fn trials_before(part: Int, count: Int) -> Int { Int(i128(count) * part / parts_per_fold) }
