@@ -79,13 +79,13 @@ pub inline fn Stream.total<E>(
   amount: pure fn(edit Trial) -> Int fails E,
   first: TrialIndex = 0,
 ) -> i128 fails E {
-  @fold(
-    count,
-    i128(0),
-    (edit sum, edit trial) => { sum += amount(edit trial) },
-    (edit sum, take later) => { sum += later },
-    first,
-  )
+  require count >= 0, count - 1 <= Int.max_value() - first
+
+  parts.total(count, (start, end) => {
+    var sum = i128(0)
+    @each_trial(first + start, end - start, (edit trial) => { sum += amount(edit trial) })
+    sum
+  })
 }
 
 // Like `total`, for a tally of your own. The run is cut into parts. Each part starts with a copy of

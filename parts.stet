@@ -10,6 +10,11 @@ const parts_per_fold = 1024
 const few_parts = 32
 const few_trials = 4096
 
+// A total's parts have at least `small_part` trials, unless that would leave under `fewest_parts`.
+// Trials may be slow, so even a short run has to spread over the cores.
+const small_part = 64
+const fewest_parts = 32
+
 // Joins the tallies of the parts of `0..count`. `tally_of` is given a part's start and end, which
 // may be equal.
 pub inline fn fold<Tally: Owned, E>(
@@ -51,3 +56,21 @@ fn fold_range<Tally: Owned, E>(
 }
 
 fn trials_before(part: Int, count: Int) -> Int { Int(i128(count) * part / parts_per_fold) }
+
+// Adds up the sums of the parts of `0..count`. Whole numbers add up the same however they're cut,
+// so a short run has fewer parts than a fold's, and none is empty.
+pub inline fn total<E>(count: Int, sum_of: pure fn(Int, Int) -> i128 fails E) -> i128 fails E {
+  require count >= 0
+
+  if count == 0 { return 0 }
+
+  size = count.ceil_div((count / small_part).clamp(fewest_parts, parts_per_fold))
+  sums = parallel.filled_by(count.ceil_div(size), part => {
+    start = part * size
+    sum_of(start, start + min(size, count - start))
+  })
+
+  var all = i128(0)
+  for sum in sums { all += sum }
+  all
+}

@@ -12,3 +12,17 @@ test "a fold cuts and joins just as the plain version does" {
   count = each(0, 1, 1000, 1025, 131_072, 131_073, 100_000_007, Int.max_value())
   expect fold(count, (start, end) => "{start}..{end}", bracket) == plain_fold(count)
 }
+
+// These sums only add up to the whole range's if the parts meet, with no gap or overlap.
+fn expect_whole_range(count: Int) {
+  expect i128(count) * count == total(count, (start, end) => {
+    expect 0 <= start < end <= count
+    i128(end) * end - i128(start) * start
+  })
+}
+
+test "a total's parts cover the run, and none is empty" (count: u32) { expect_whole_range(count) }
+
+test "so do those of the shortest and longest runs" {
+  expect_whole_range(each(0, 1, 31, 32, 33, 1000, 2047, 2113, 65_537, Int.max_value()))
+}
