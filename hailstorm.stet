@@ -8,7 +8,7 @@
 pub module
 
 import ./parts
-import ./philox { Block, Key }
+import ./philox { Block, Group, Key, group_size }
 import ./uniform
 import ./weighted
 import ./ziggurat
@@ -39,8 +39,8 @@ const for_values: u64 = 0
 const for_children: u64 = 1
 const for_spares: u64 = 2
 
-// How many trials are started together. Anything from 16 to 128 is about as fast.
-const group_size = 32
+// Fewer blocks than this are quicker to make one at a time than as a whole group.
+const fewest_in_lanes = 24
 
 pub fn Stream.new(seed: u64) -> Stream { Stream { key: [seed, 0] } }
 
@@ -113,25 +113,39 @@ pub inline fn Stream.fold<Tally: Owned + Copy, E>(
   }, join)
 }
 
-// A block is a long chain of multiplications. Making a group's first blocks before any are used
-// lets the processor overlap those chains, where each trial would otherwise wait for its own.
-inline fn Stream.each_trial<E>(self, first: TrialIndex, count: Int, visit: fn(edit Trial) fails E)
+// A block is a long chain of multiplications, so a group's first blocks are made side by side. This
+// is `simd` so that the caller's code gets the processor's newer instructions too.
+simd fn Stream.each_trial<E>(self, first: TrialIndex, count: Int, visit: fn(edit Trial) fails E)
     fails E {
-  var blocks = [[u64(0); 4]; group_size]
+  var group = [[u64(0); group_size]; 4]
   for done in 0..count by group_size {
     start = first + done
     size = min(group_size, count - done)
-    for k in 0..size { blocks[k] = @block(start + k, 0) }
+    @fill_group(start, size, 0, edit group)
     for k in 0..size {
       var trial = Trial {
         stream: self,
         index: start + k,
         position: 0,
         block_number: 0,
-        block: blocks[k],
+        block: [group[0][k], group[1][k], group[2][k], group[3][k]],
       }
 
       visit(edit trial)
+    }
+  }
+}
+
+// Makes one block for each of `size` trials.
+fn Stream.fill_group(self, first: TrialIndex, size: Int, number: u64, edit group: Group) {
+  require 0 < size <= group_size, size - 1 <= Int.max_value() - first
+
+  if size >= fewest_in_lanes {
+    philox.scramble_group(@key, number, u64(first), edit group)
+  } else {
+    for k in 0..size {
+      block = @block(first + k, number)
+      for word in 0..4 { group[word][k] = block[word] }
     }
   }
 }

@@ -37,3 +37,21 @@ test "one bit of the key or the counter changes about half of the output" (
     expect 64 < changed < 192
   }
 }
+
+test "every lane gives what a single scramble does" (key: Key, number: u64, first: u64) {
+  var chosen = [[u64(0); group_size]; 4], in_lanes = copy chosen, singly = copy chosen
+  scramble_group(key, number, first, edit chosen)
+  scramble_in_lanes(Schedule.new(key, number), first, edit in_lanes)
+  scramble_singly(key, number, first, edit singly)
+  expect chosen == singly and in_lanes == singly
+  for k in 0..group_size {
+    expect [singly[0][k], singly[1][k], singly[2][k], singly[3][k]]
+      == scramble(key, [number, first +% u64(k), 0, 0])
+  }
+}
+
+test "a product by halves carries properly" {
+  x = each(u64(0), 1, low_half, 1 << 32, ~low_half, u64.max_value())
+  m = each(multipliers[0], multipliers[1], u64.max_value())
+  expect multiply(x, m) == (x.mul_high(m), x *% m)
+}
