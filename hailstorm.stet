@@ -7,6 +7,7 @@
 
 pub module
 
+import ./forecast { Forecast, most_blocks }
 import ./parts
 import ./philox { Block, Group, Key, group_size }
 import ./uniform
@@ -23,15 +24,25 @@ pub type Stream { key: Key }
 // One trial's place among its own numbers. A copy makes the same draws as the original, so pass it
 // to a helper with `edit`.
 //
-// Philox makes four values at a time, and `block` keeps the four that were made last.
+// Its first `ready` values are made in advance, in `head`. Philox makes later ones four at a time,
+// and `block` keeps the four that were made last, unless `block_number` is still 0.
 pub type Trial {
   pub readonly stream: Stream,
   pub readonly index: TrialIndex,
-  pub readonly position: u64,
-  block_number: u64,
-  block: Block,
+  pub readonly position: u64 = 0,
+  ready: Ready,
+  head: Head,
+  block_number: u64 = 0,
+  block: Block = [0; 4],
+  has_jumped: Bool = false,
 }
-  claim @block == @stream.block(@index, @block_number)
+  claim every i in 0..@ready { @head[i] == @stream.raw_at(@index, u64(i)) }
+  claim @block_number == 0 or @block == @stream.block(@index, @block_number)
+
+const head_size = 4 * most_blocks
+
+type Head = [u64; head_size]
+type Ready = u64 where 4 <= it <= head_size
 
 // The last word of each counter says what it's for, so that no two uses of a key share a counter.
 // Changing these, or the order of a counter's words, would change every user's results.
@@ -59,7 +70,13 @@ pub inline fn Stream.trial(self, index: TrialIndex) -> Trial {
   claim never allocates
   claim never panics
 
-  Trial { stream: self, index, position: 0, block_number: 0, block: @block(index, 0) }
+  @trial_with(index, @block(index, 0))
+}
+
+inline fn Stream.trial_with(self, index: TrialIndex, first_block: Block) -> Trial {
+  var head = [u64(0); head_size]
+  for word in 0..4 { head[word] = first_block[word] }
+  Trial { stream: self, index, ready: 4, head }
 }
 
 // Returns the raw value at one position of one trial.
@@ -113,27 +130,51 @@ pub inline fn Stream.fold<Tally: Owned + Copy, E>(
   }, join)
 }
 
-// A block is a long chain of multiplications, so a group's first blocks are made side by side. This
-// is `simd` so that the caller's code gets the processor's newer instructions too.
+// A block is a long chain of multiplications, so a group's blocks are made side by side, before any
+// are used. That also keeps them out from between the trials' reads of large tables, so that the
+// processor can wait for more of those at once.
+//
+// This is `simd` so that the caller's code gets the processor's newer instructions too.
 simd fn Stream.each_trial<E>(self, first: TrialIndex, count: Int, visit: fn(edit Trial) fails E)
     fails E {
-  var group = [[u64(0); group_size]; 4]
+  var group = [[u64(0); group_size]; 4], forecast = Forecast.new()
   for done in 0..count by group_size {
     start = first + done
     size = min(group_size, count - done)
-    @fill_group(start, size, 0, edit group)
-    for k in 0..size {
-      var trial = Trial {
-        stream: self,
-        index: start + k,
-        position: 0,
-        block_number: 0,
-        block: [group[0][k], group[1][k], group[2][k], group[3][k]],
+    blocks = forecast.blocks
+    var draws: u64 = 0
+
+    // Short trials have a loop of their own, in which the compiler can keep a trial in registers.
+    if blocks == 1 {
+      @fill_group(start, size, 0, edit group)
+      for k in 0..size {
+        var trial = @trial_with(start + k, [group[0][k], group[1][k], group[2][k], group[3][k]])
+        visit(edit trial)
+        draws = trial.draws_from_start()
+      }
+    } else {
+      var heads = [[u64(0); head_size]; group_size]
+      for number in 0..blocks {
+        @fill_group(start, size, u64(number), edit group)
+        for k in 0..group_size {
+          for word in 0..4 { heads[k][4 * number + word] = group[word][k] }
+        }
       }
 
-      visit(edit trial)
+      for k in 0..size {
+        var trial = Trial { stream: self, index: start + k, ready: u64(4 * blocks), head: heads[k] }
+        visit(edit trial)
+        draws = trial.draws_from_start()
+      }
     }
+
+    forecast.add(draws)
   }
+}
+
+// A trial that jumps may have passed over its first values, so it doesn't count as drawing them.
+inline fn Trial.draws_from_start(self) -> u64 {
+  if @has_jumped { 0 } else { @position }
 }
 
 // Makes one block for each of `size` trials.
@@ -167,6 +208,7 @@ pub fn Trial.jump_to(edit self, position: u64) {
   claim never panics
 
   @position = position
+  @has_jumped = true
 }
 
 // Draws 64 random bits. The positions form a cycle, so 0 comes after 2^64 - 1.
@@ -176,14 +218,18 @@ pub inline fn Trial.raw(edit self) -> u64 {
   claim never allocates
   claim never panics
 
+  value = if @position < @ready { @head[@position] } else { @later_value() }
+  @position = @position +% 1
+  value
+}
+
+inline fn Trial.later_value(edit self) -> u64 {
   if @position / 4 != @block_number {
     @block_number = @position / 4
     @block = @stream.block(@index, @block_number)
   }
 
-  value = @block[@position % 4]
-  @position = @position +% 1
-  value
+  @block[@position % 4]
 }
 
 // Draws a multiple of 2^-53 that's at least 0 and less than 1. All are equally likely.

@@ -171,9 +171,47 @@ fn plain_total(stream: Stream, first: TrialIndex, count: Int) -> i128 {
 }
 
 test "a long run's total is that of a plain loop" {
-  // Each part has a full group and a partial one.
+  // Each part has full groups and a partial one.
   count = 1024 * (group_size + 5) + 7
   expect Stream.new(1).total(count, damage, 11) == plain_total(Stream.new(1), 11, count)
+}
+
+// Takes up to `steps` draws, and mixes them so that their order matters. Every seventh trial jumps
+// part of the way through.
+fn walk(edit trial: Trial, steps: Int) -> Int {
+  var mixed: u64 = 0
+  for step in 0..steps - trial.index % 3 {
+    if step == 2 and trial.index % 7 == 0 { trial.jump_to(mixed % 24) }
+    mixed = mixed *% 31 +% trial.raw()
+  }
+
+  Int.wrap(mixed)
+}
+
+// A part has to have several groups before it makes more than one block in advance.
+test "values that are made in advance are those of a lone trial" {
+  steps = each(4, 6, 9, 14, 16, 30)
+  size = each(3 * group_size + 5, 3 * group_size + fewest_in_lanes)
+  first = each(0, Int.max_value() - size + 1)
+  stream = Stream.new(10)
+  var next = 0
+  stream.each_trial(first, size, (edit trial) => {
+    var lone = stream.trial(first + next)
+    expect walk(edit trial, steps) == walk(edit lone, steps)
+    next += 1
+  })
+
+  expect next == size
+}
+
+test "a trial that's replaced in a run doesn't disturb the next" {
+  stream = Stream.new(11)
+  stream.each_trial(0, 3 * group_size, (edit trial) => {
+    var lone = stream.trial(trial.index)
+    expect walk(edit trial, 12) == walk(edit lone, 12)
+    trial = Stream.new(12).trial(1)
+    for position in 0..12 { expect trial.raw() == plain_raw(12, [], 1, u64(position)) }
+  })
 }
 
 type BatchSize = Int where 0 <= it <= 3000
