@@ -35,6 +35,9 @@ pub type Trial {
   block_number: u64 = 0,
   block: Block = [0; 4],
   has_jumped: Bool = false,
+
+  // The head of the run's next trial. It's only a hint about what to prefetch, and is never drawn.
+  next_head: Head? = none,
 }
   claim every i in 0..@ready { @head[i] == @stream.raw_at(@index, u64(i)) }
   claim @block_number == 0 or @block == @stream.block(@index, @block_number)
@@ -153,7 +156,7 @@ simd fn Stream.each_trial<E>(self, first: TrialIndex, count: Int, visit: fn(edit
         draws = trial.draws_from_start()
       }
     } else {
-      var heads = [[u64(0); head_size]; group_size]
+      var heads = [[u64(0); head_size]; group_size + 1]
       for number in 0..blocks {
         @fill_group(start, size, u64(number), edit group)
         for k in 0..group_size {
@@ -162,7 +165,14 @@ simd fn Stream.each_trial<E>(self, first: TrialIndex, count: Int, visit: fn(edit
       }
 
       for k in 0..size {
-        var trial = Trial { stream: self, index: start + k, ready: u64(4 * blocks), head: heads[k] }
+        var trial = Trial {
+          stream: self,
+          index: start + k,
+          ready: u64(4 * blocks),
+          head: heads[k],
+          next_head: heads[k + 1],
+        }
+
         visit(edit trial)
         draws = trial.draws_from_start()
       }
@@ -278,6 +288,8 @@ pub inline fn Trial.choose(edit self, choices: WeightedTable) -> Int {
   claim @is_one_step_after(old self)
   claim never allocates
 
+  // The next trial will probably use the same table at the same position.
+  if @next_head is some(next) and @position < @ready { choices.prefetch(next[@position]) }
   choices.outcome_of(@raw())
 }
 

@@ -204,6 +204,17 @@ test "values that are made in advance are those of a lone trial" {
   expect next == size
 }
 
+test "choices that look ahead to the next trial are those of a lone trial" {
+  stream = Stream.new(13)
+  choices = WeightedTable.new(List.filled_by(100, i => i % 7))
+  stream.each_trial(0, 2 * group_size + 1, (edit trial) => {
+    for position in 0..head_size + 2 {
+      expect trial.choose(choices)
+        == choices.outcome_of(plain_raw(13, [], trial.index, u64(position)))
+    }
+  })
+}
+
 test "a trial that's replaced in a run doesn't disturb the next" {
   stream = Stream.new(11)
   stream.each_trial(0, 3 * group_size, (edit trial) => {

@@ -61,6 +61,11 @@ pub inline fn WeightedTable.outcome_of(self, ticket: u64) -> Int {
   if ticket < column.cut { index } else { column.alias }
 }
 
+// Starts to load what `outcome_of` will read for this ticket.
+internal inline fn WeightedTable.prefetch(self, ticket: u64) {
+  @columns.prefetch(Int(ticket >> @shift))
+}
+
 fn total_weight(weights: [Int]) -> Int fails WeightError {
   var total = 0
   for index, weight in weights {
