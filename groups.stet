@@ -38,9 +38,10 @@ fn scramble_singly(key: Key, number: u64, first: u64, edit group: Group) {
 type Schedule { keys: [Key; rounds], third_d: u64 }
 
 inline fn Schedule.new(key: Key, number: u64) -> Schedule {
-  var keys = [key; rounds]
-  for round in 1..rounds {
-    keys[round] = [keys[round - 1][0] +% key_steps[0], keys[round - 1][1] +% key_steps[1]]
+  var keys = [[u64(0); 2]; rounds]
+  for round in 0..rounds {
+    keys[round][0] = key[0] +% key_steps[0] *% u64(round)
+    keys[round][1] = key[1] +% key_steps[1] *% u64(round)
   }
 
   first_c = number.mul_high(multipliers[0]) ^ keys[0][1]

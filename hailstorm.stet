@@ -102,9 +102,19 @@ pub inline fn Stream.total<E>(
   require count >= 0, count - 1 <= Int.max_value() - first
 
   parts.total(count, (start, end) => {
-    var sum = i128(0)
-    @each_trial(first + start, end - start, (edit trial) => { sum += amount(edit trial) })
-    sum
+    // Adding Ints is quicker, so `recent` takes as many amounts as it can hold.
+    var earlier = i128(0), recent = 0
+    @each_trial(first + start, end - start, (edit trial) => {
+      more = amount(edit trial)
+      if recent.checked_add(more) is some(sum) {
+        recent = sum
+      } else {
+        earlier += recent
+        recent = more
+      }
+    })
+
+    earlier + recent
   })
 }
 
