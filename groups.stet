@@ -6,6 +6,12 @@ pub const group_size = 32
 // `group[word][k]` is that word of the k-th trial's block.
 pub type Group = [[u64; group_size]; 4]
 
+pub inline fn block_in(group: Group, k: Int) -> Block {
+  require 0 <= k < group_size
+
+  [group[0][k], group[1][k], group[2][k], group[3][k]]
+}
+
 // Four rows of eight lanes are enough to keep AVX-512's multipliers busy.
 const lanes = 8
 const rows = group_size / lanes
@@ -14,7 +20,7 @@ const low_half: u64 = 0xffff_ffff
 
 // Scrambles the counters `[number, first + k, 0, 0]`.
 pub fn scramble_group(key: Key, number: u64, first: u64, edit group: Group) {
-  tested claim same as scramble_singly
+  claim same as scramble_singly
 
   // Narrower vectors are slower than plain multiplications. A user's `stet build` doesn't tell a
   // package what the processor has, so there we guess that it has wide ones.
@@ -22,11 +28,22 @@ pub fn scramble_group(key: Key, number: u64, first: u64, edit group: Group) {
     scramble_singly(key, number, first, edit group)
   } else {
     scramble_in_lanes(Schedule.new(key, number), first, edit group)
+    prove every k in 0..group_size {
+      block_in(group, k) == scramble(key, [number, first +% u64(k), 0, 0])
+    }
   }
 }
 
 fn scramble_singly(key: Key, number: u64, first: u64, edit group: Group) {
+  claim every k in 0..group_size {
+    block_in(group, k) == scramble(key, [number, first +% u64(k), 0, 0])
+  }
+
   for k in 0..group_size {
+    invariant every j in 0..k {
+      block_in(group, j) == scramble(key, [number, first +% u64(j), 0, 0])
+    }
+
     block = scramble(key, [number, first +% u64(k), 0, 0])
     for word in 0..4 { group[word][k] = block[word] }
   }
@@ -38,8 +55,18 @@ fn scramble_singly(key: Key, number: u64, first: u64, edit group: Group) {
 type Schedule { keys: [Key; rounds], third_d: u64 }
 
 inline fn Schedule.new(key: Key, number: u64) -> Schedule {
+  claim every index: u64 {
+    result.after(index, rounds) == scrambled(key, [number, index, 0, 0], rounds)
+  } by {
+    counter: Block = [number, index, 0, 0]
+    opening_agrees(result, key, counter)
+    lane_agrees(result, key, counter, rounds)
+  }
+
   var keys = [[u64(0); 2]; rounds]
   for round in 0..rounds {
+    invariant every i in 0..round { keys[i] == round_key(key, i) }
+
     keys[round][0] = key[0] +% key_steps[0] *% u64(round)
     keys[round][1] = key[1] +% key_steps[1] *% u64(round)
   }
@@ -53,62 +80,144 @@ inline fn Schedule.new(key: Key, number: u64) -> Schedule {
 }
 
 simd fn scramble_in_lanes(schedule: Schedule, first: u64, edit group: Group) {
-  var a = [[u64(0); lanes]; rows], b = [[u64(0); lanes]; rows]
-  var c = [[u64(0); lanes]; rows], d = [[u64(0); lanes]; rows]
-
-  // Each of the first three rounds has a loop of its own, which gives better code than one for all.
-  for r in 0..rows {
-    start = first +% u64(r * lanes)
-    for k in 0..lanes { a[r][k] = (start +% u64(k)) ^ schedule.keys[0][0] }
+  claim every k in 0..group_size {
+    block_in(group, k) == schedule.after(first +% u64(k), rounds)
   }
 
+  var state = [Row {}; rows]
   for r in 0..rows {
-    for k in 0..lanes {
-      (a_high, a_low) = multiply(a[r][k], multipliers[0])
-      c[r][k] = a_high ^ schedule.keys[1][1]
-      d[r][k] = a_low
-    }
-  }
+    invariant every i in 0..r { state[i].holds(schedule, first +% u64(i * lanes), 3) }
 
-  for r in 0..rows {
-    for k in 0..lanes {
-      (c_high, c_low) = multiply(c[r][k], multipliers[1])
-      a[r][k] = c_high ^ schedule.keys[2][0]
-      c[r][k] = d[r][k] ^ schedule.keys[2][1]
-      b[r][k] = c_low
-      d[r][k] = schedule.third_d
-    }
+    state[r].open(schedule, first +% u64(r * lanes))
   }
 
   for round in 3..rounds {
-    first_key = schedule.keys[round][0]
-    second_key = schedule.keys[round][1]
+    invariant every i in 0..rows { state[i].holds(schedule, first +% u64(i * lanes), round) }
+
     for r in 0..rows {
-      for k in 0..lanes {
-        (a_high, a_low) = multiply(a[r][k], multipliers[0])
-        (c_high, c_low) = multiply(c[r][k], multipliers[1])
-        a[r][k] = c_high ^ b[r][k] ^ first_key
-        c[r][k] = a_high ^ d[r][k] ^ second_key
-        b[r][k] = c_low
-        d[r][k] = a_low
-      }
+      invariant every i in 0..r { state[i].holds(schedule, first +% u64(i * lanes), round + 1) }
+      invariant every i in r..rows { state[i].holds(schedule, first +% u64(i * lanes), round) }
+
+      state[r].mix(schedule.keys[round])
     }
   }
 
   for r in 0..rows {
-    for k in 0..lanes { group[0][r * lanes + k] = a[r][k] }
-    for k in 0..lanes { group[1][r * lanes + k] = b[r][k] }
-    for k in 0..lanes { group[2][r * lanes + k] = c[r][k] }
-    for k in 0..lanes { group[3][r * lanes + k] = d[r][k] }
+    invariant every k in 0..r * lanes {
+      block_in(group, k) == schedule.after(first +% u64(k), rounds)
+    }
+
+    state[r].store(r * lanes, edit group)
   }
+}
+
+// The four words of eight blocks, as a vector each.
+type Row {
+  a: [u64; lanes] = [0; lanes],
+  b: [u64; lanes] = [0; lanes],
+  c: [u64; lanes] = [0; lanes],
+  d: [u64; lanes] = [0; lanes],
+}
+
+spec fn Row.block(self, k: Int) -> Block {
+  require 0 <= k < lanes
+
+  [@a[k], @b[k], @c[k], @d[k]]
+}
+
+spec fn Row.holds(self, schedule: Schedule, first: u64, round: Int) -> Bool {
+  require 3 <= round <= rounds
+
+  every k in 0..lanes { @block(k) == schedule.after(first +% u64(k), round) }
+}
+
+// Does the first three rounds. A loop for each gives better code than one for all.
+inline fn Row.open(edit self, schedule: Schedule, first: u64) {
+  claim @holds(schedule, first, 3)
+
+  for k in 0..lanes {
+    invariant every j in 0..k { @a[j] == (first +% u64(j)) ^ schedule.keys[0][0] }
+
+    @a[k] = (first +% u64(k)) ^ schedule.keys[0][0]
+  }
+
+  for k in 0..lanes {
+    invariant every j in 0..k {
+      @c[j] == @a[j].mul_high(multipliers[0]) ^ schedule.keys[1][1]
+    }
+
+    invariant every j in 0..k { @d[j] == @a[j] *% multipliers[0] }
+
+    (a_high, a_low) = multiply(@a[k], multipliers[0])
+    @c[k] = a_high ^ schedule.keys[1][1]
+    @d[k] = a_low
+  }
+
+  spec before = self
+  for k in 0..lanes {
+    invariant every j in 0..k { @block(j) == schedule.after(first +% u64(j), 3) }
+    invariant every j in k..lanes { @c[j] == before.c[j] and @d[j] == before.d[j] }
+
+    (c_high, c_low) = multiply(@c[k], multipliers[1])
+    @a[k] = c_high ^ schedule.keys[2][0]
+    @b[k] = c_low
+    @c[k] = @d[k] ^ schedule.keys[2][1]
+    @d[k] = schedule.third_d
+  }
+}
+
+inline fn Row.mix(edit self, key: Key) {
+  claim every k in 0..lanes { @block(k) == mixed((old self).block(k), key) }
+
+  spec before = self
+  for k in 0..lanes {
+    invariant every j in 0..k { @block(j) == mixed(before.block(j), key) }
+    invariant every j in k..lanes { @block(j) == before.block(j) }
+
+    (a_high, a_low) = multiply(@a[k], multipliers[0])
+    (c_high, c_low) = multiply(@c[k], multipliers[1])
+    @a[k] = c_high ^ @b[k] ^ key[0]
+    @c[k] = a_high ^ @d[k] ^ key[1]
+    @b[k] = c_low
+    @d[k] = a_low
+  }
+}
+
+inline fn Row.store(self, at: Size, edit group: Group) {
+  require at + lanes <= group_size
+  claim every k in 0..at { block_in(group, k) == block_in(old group, k) }
+  claim every k in at..at + lanes { block_in(group, k) == @block(k - at) }
+
+  for k in 0..lanes { group[0][at + k] = @a[k] }
+  for k in 0..lanes { group[1][at + k] = @b[k] }
+  for k in 0..lanes { group[2][at + k] = @c[k] }
+  for k in 0..lanes { group[3][at + k] = @d[k] }
 }
 
 // Returns the high and low words of a product. Vectors can only multiply halves of words.
 inline fn multiply(x: u64, m: u64) -> (u64, u64) {
+  claim result.0 == x.mul_high(m) and result.1 == x *% m
+
   low = (x & low_half) * (m & low_half)
   cross = (x >> 32) * (m & low_half)
   middle = (x & low_half) * (m >> 32) +% (low >> 32) +% cross
   high = (x >> 32) * (m >> 32) +% (middle >> 32)
+
+  spec half = 1 << 32
+  spec word = 1 << 64
+  spec top = Int(x >> 32) * Int(m >> 32)
+  spec other = Int(x & low_half) * Int(m >> 32)
+  spec exact = other + Int(cross) + Int(low) / half
+  prove Int(x) == Int(x >> 32) * half + Int(x & low_half)
+  prove Int(m) == Int(m >> 32) * half + Int(m & low_half)
+  prove Int(x) * Int(m) == top * word + (other + Int(cross)) * half + Int(low)
+  prove top <= (half - 1) * (half - 1) and other <= (half - 1) * (half - 1)
+  prove Int(middle) == exact % word
+  prove (middle < cross) == (exact >= word)
+  prove Int(x) * Int(m) / word == top + exact / half
+  prove Int(x) * Int(m) % word == exact % half * half + Int(low) % half
+  prove Int(middle <<% 32) == exact % half * half
+  prove Int((middle <<% 32) | (low & low_half)) == Int(middle <<% 32) + Int(low & low_half) by bits
 
   // `middle` can need 65 bits, and the one that it drops is carried into the high word.
   (if middle < cross { high +% (1 << 32) } else { high }, (middle <<% 32) | (low & low_half))

@@ -39,7 +39,7 @@ pub type Trial {
   // The head of the run's next trial. It's only a hint about what to prefetch, and is never drawn.
   next_head: Head? = none,
 }
-  claim every i in 0..@ready { @head[i] == @stream.raw_at(@index, u64(i)) }
+  claim @stream.starts_with(@index, @head, Int(@ready))
   claim @block_number == 0 or @block == @stream.block(@index, @block_number)
 
 const head_size = 4 * most_blocks
@@ -77,8 +77,16 @@ pub inline fn Stream.trial(self, index: TrialIndex) -> Trial {
 }
 
 inline fn Stream.trial_with(self, index: TrialIndex, first_block: Block) -> Trial {
+  proved require first_block == @block(index, 0)
+  claim result.stream == self and result.index == index and result.position == 0
+
   var head = [u64(0); head_size]
-  for word in 0..4 { head[word] = first_block[word] }
+  for word in 0..4 {
+    invariant every i in 0..word { head[i] == first_block[i] }
+
+    head[word] = first_block[word]
+  }
+
   Trial { stream: self, index, ready: 4, head }
 }
 
@@ -161,19 +169,12 @@ simd fn Stream.each_trial<E>(self, first: TrialIndex, count: Int, visit: fn(edit
     if blocks == 1 {
       @fill_group(start, size, 0, edit group)
       for k in 0..size {
-        var trial = @trial_with(start + k, [group[0][k], group[1][k], group[2][k], group[3][k]])
+        var trial = @trial_with(start + k, philox.block_in(group, k))
         visit(edit trial)
         draws = trial.draws_from_start()
       }
     } else {
-      var heads = [[u64(0); head_size]; group_size + 1]
-      for number in 0..blocks {
-        @fill_group(start, size, u64(number), edit group)
-        for k in 0..group_size {
-          for word in 0..4 { heads[k][4 * number + word] = group[word][k] }
-        }
-      }
-
+      heads = @heads(start, size, blocks)
       for k in 0..size {
         var trial = Trial {
           stream: self,
@@ -197,14 +198,46 @@ inline fn Trial.draws_from_start(self) -> u64 {
   if @has_jumped { 0 } else { @position }
 }
 
+// Makes the first `blocks` blocks of each of `size` trials. There's a spare head at the end, so
+// that every trial has a next one.
+simd fn Stream.heads(self, first: TrialIndex, size: Int, blocks: Int) -> [Head; group_size + 1] {
+  require 0 < size <= group_size, size - 1 <= Int.max_value() - first, 0 <= blocks <= most_blocks
+  claim every k in 0..size { @starts_with(first + k, result[k], 4 * blocks) }
+
+  var group = [[u64(0); group_size]; 4], heads = [[u64(0); head_size]; group_size + 1]
+  for number in 0..blocks {
+    invariant every k in 0..size { @starts_with(first + k, heads[k], 4 * number) }
+
+    @fill_group(first, size, u64(number), edit group)
+    for k in 0..group_size {
+      invariant every j in 0..size { @starts_with(first + j, heads[j], 4 * number) }
+      invariant every j in 0..min(k, size) { @starts_with(first + j, heads[j], 4 * number + 4) }
+
+      for word in 0..4 { heads[k][4 * number + word] = group[word][k] }
+    }
+  }
+
+  heads
+}
+
+// Whether the first `count` values of `head` are this trial's.
+spec fn Stream.starts_with(self, index: TrialIndex, head: Head, count: Int) -> Bool {
+  require count <= head_size
+
+  every i in 0..count { head[i] == @raw_at(index, u64(i)) }
+}
+
 // Makes one block for each of `size` trials.
 fn Stream.fill_group(self, first: TrialIndex, size: Int, number: u64, edit group: Group) {
   require 0 < size <= group_size, size - 1 <= Int.max_value() - first
+  claim every k in 0..size { philox.block_in(group, k) == @block(first + k, number) }
 
   if size >= fewest_in_lanes {
     philox.scramble_group(@key, number, u64(first), edit group)
   } else {
     for k in 0..size {
+      invariant every j in 0..k { philox.block_in(group, j) == @block(first + j, number) }
+
       block = @block(first + k, number)
       for word in 0..4 { group[word][k] = block[word] }
     }

@@ -1,7 +1,7 @@
 // The mixing function: Philox4x64-10, from Salmon, Moraes, Dror and Shaw, "Parallel Random Numbers:
 // As Easy as 1, 2, 3" (2011). It's made for simulations, and not for secrets.
 
-part groups
+part groups, groups_proof
 
 pub type Key = [u64; 2]
 pub type Block = [u64; 4]
@@ -13,12 +13,16 @@ const key_steps: [u64; 2] = [0x9e37_79b9_7f4a_7c15, 0xbb67_ae85_84ca_a73b]
 // Turns a counter into four random words. It's inline so that a loop over counters works out the
 // round keys only once, and drops the products of any words that don't change.
 pub inline fn scramble(key: Key, counter: Block) -> Block {
+  claim result == scrambled(key, counter, rounds)
   claim never allocates
   claim never panics
 
   var a = counter[0], b = counter[1], c = counter[2], d = counter[3]
   var first_key = key[0], second_key = key[1]
-  for _ in 0..rounds {
+  for round in 0..rounds {
+    invariant [a, b, c, d] == scrambled(key, counter, round)
+    invariant [first_key, second_key] == round_key(key, round)
+
     (a, b, c, d) = (
       c.mul_high(multipliers[1]) ^ b ^ first_key,
       c *% multipliers[1],
@@ -31,4 +35,33 @@ pub inline fn scramble(key: Key, counter: Block) -> Block {
   }
 
   [a, b, c, d]
+}
+
+// What a counter has become after `done` rounds.
+spec fn scrambled(key: Key, counter: Block, done: Int) -> Block {
+  opaque
+
+  require 0 <= done <= rounds
+  decreases done
+
+  if done == 0 {
+    counter
+  } else {
+    mixed(scrambled(key, counter, done - 1), round_key(key, done - 1))
+  }
+}
+
+spec fn round_key(key: Key, round: Int) -> Key {
+  require 0 <= round <= rounds
+
+  [key[0] +% key_steps[0] *% u64(round), key[1] +% key_steps[1] *% u64(round)]
+}
+
+spec fn mixed(block: Block, key: Key) -> Block {
+  [
+    block[2].mul_high(multipliers[1]) ^ block[1] ^ key[0],
+    block[2] *% multipliers[1],
+    block[0].mul_high(multipliers[0]) ^ block[3] ^ key[1],
+    block[0] *% multipliers[0],
+  ]
 }
