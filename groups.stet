@@ -28,9 +28,6 @@ pub fn scramble_group(key: Key, number: u64, first: u64, edit group: Group) {
     scramble_singly(key, number, first, edit group)
   } else {
     scramble_in_lanes(Schedule.new(key, number), first, edit group)
-    prove every k in 0..group_size {
-      block_in(group, k) == scramble(key, [number, first +% u64(k), 0, 0])
-    }
   }
 }
 
@@ -40,10 +37,6 @@ fn scramble_singly(key: Key, number: u64, first: u64, edit group: Group) {
   }
 
   for k in 0..group_size {
-    invariant every j in 0..k {
-      block_in(group, j) == scramble(key, [number, first +% u64(j), 0, 0])
-    }
-
     block = scramble(key, [number, first +% u64(k), 0, 0])
     for word in 0..4 { group[word][k] = block[word] }
   }
@@ -65,8 +58,6 @@ inline fn Schedule.new(key: Key, number: u64) -> Schedule {
 
   var keys = [[u64(0); 2]; rounds]
   for round in 0..rounds {
-    invariant every i in 0..round { keys[i] == round_key(key, i) }
-
     keys[round][0] = key[0] +% key_steps[0] *% u64(round)
     keys[round][1] = key[1] +% key_steps[1] *% u64(round)
   }
@@ -96,19 +87,12 @@ simd fn scramble_in_lanes(schedule: Schedule, first: u64, edit group: Group) {
 
     for r in 0..rows {
       invariant every i in 0..r { state[i].holds(schedule, first +% u64(i * lanes), round + 1) }
-      invariant every i in r..rows { state[i].holds(schedule, first +% u64(i * lanes), round) }
 
       state[r].mix(schedule.keys[round])
     }
   }
 
-  for r in 0..rows {
-    invariant every k in 0..r * lanes {
-      block_in(group, k) == schedule.after(first +% u64(k), rounds)
-    }
-
-    state[r].store(r * lanes, edit group)
-  }
+  for r in 0..rows { state[r].store(r * lanes, edit group) }
 }
 
 // The four words of eight blocks, as a vector each.
@@ -153,10 +137,8 @@ inline fn Row.open(edit self, schedule: Schedule, first: u64) {
     @d[k] = a_low
   }
 
-  spec before = self
   for k in 0..lanes {
     invariant every j in 0..k { @block(j) == schedule.after(first +% u64(j), 3) }
-    invariant every j in k..lanes { @c[j] == before.c[j] and @d[j] == before.d[j] }
 
     (c_high, c_low) = multiply(@c[k], multipliers[1])
     @a[k] = c_high ^ schedule.keys[2][0]
@@ -169,11 +151,7 @@ inline fn Row.open(edit self, schedule: Schedule, first: u64) {
 inline fn Row.mix(edit self, key: Key) {
   claim every k in 0..lanes { @block(k) == mixed((old self).block(k), key) }
 
-  spec before = self
   for k in 0..lanes {
-    invariant every j in 0..k { @block(j) == mixed(before.block(j), key) }
-    invariant every j in k..lanes { @block(j) == before.block(j) }
-
     (a_high, a_low) = multiply(@a[k], multipliers[0])
     (c_high, c_low) = multiply(@c[k], multipliers[1])
     @a[k] = c_high ^ @b[k] ^ key[0]
@@ -203,20 +181,16 @@ inline fn multiply(x: u64, m: u64) -> (u64, u64) {
   middle = (x & low_half) * (m >> 32) +% (low >> 32) +% cross
   high = (x >> 32) * (m >> 32) +% (middle >> 32)
 
+  // This is long multiplication in base 2^32, and `exact` is its middle column.
   spec half = 1 << 32
   spec word = 1 << 64
   spec top = Int(x >> 32) * Int(m >> 32)
   spec other = Int(x & low_half) * Int(m >> 32)
   spec exact = other + Int(cross) + Int(low) / half
-  prove Int(x) == Int(x >> 32) * half + Int(x & low_half)
-  prove Int(m) == Int(m >> 32) * half + Int(m & low_half)
   prove Int(x) * Int(m) == top * word + (other + Int(cross)) * half + Int(low)
-  prove top <= (half - 1) * (half - 1) and other <= (half - 1) * (half - 1)
-  prove Int(middle) == exact % word
   prove (middle < cross) == (exact >= word)
   prove Int(x) * Int(m) / word == top + exact / half
   prove Int(x) * Int(m) % word == exact % half * half + Int(low) % half
-  prove Int(middle <<% 32) == exact % half * half
   prove Int((middle <<% 32) | (low & low_half)) == Int(middle <<% 32) + Int(low & low_half) by bits
 
   // `middle` can need 65 bits, and the one that it drops is carried into the high word.

@@ -32,17 +32,13 @@ proof fn opening_agrees(schedule: Schedule, key: Key, counter: Block) {
 
   first_a = counter[1] ^ key[0]
   first_d = counter[0] *% multipliers[0]
-  prove scrambled(key, counter, 1) == [first_a, 0, first_c, first_d] by {
-    unfold scrambled(key, counter, 1) 2
-  }
+  prove scrambled(key, counter, 1) == [first_a, 0, first_c, first_d]
 
   second_b = first_c *% multipliers[1]
   second_c = first_a.mul_high(multipliers[0]) ^ schedule.keys[1][1]
   second_d = first_a *% multipliers[0]
   any_order(first_a.mul_high(multipliers[0]), first_d, round_key(key, 1)[1])
-  prove scrambled(key, counter, 2) == [second_a, second_b, second_c, second_d] by {
-    unfold scrambled(key, counter, 2)
-  }
+  prove scrambled(key, counter, 2) == [second_a, second_b, second_c, second_d]
 
   any_order(second_c.mul_high(multipliers[1]), second_b, round_key(key, 2)[0])
   any_order(second_a.mul_high(multipliers[0]), second_d, round_key(key, 2)[1])
@@ -62,8 +58,5 @@ proof fn lane_agrees(schedule: Schedule, key: Key, counter: Block, round: Int) {
   decreases round
   claim schedule.after(counter[1], round) == scrambled(key, counter, round)
 
-  if round > 3 {
-    lane_agrees(schedule, key, counter, round - 1)
-    unfold scrambled(key, counter, round)
-  }
+  if round > 3 { lane_agrees(schedule, key, counter, round - 1) }
 }

@@ -81,11 +81,7 @@ inline fn Stream.trial_with(self, index: TrialIndex, first_block: Block) -> Tria
   claim result.stream == self and result.index == index and result.position == 0
 
   var head = [u64(0); head_size]
-  for word in 0..4 {
-    invariant every i in 0..word { head[i] == first_block[i] }
-
-    head[word] = first_block[word]
-  }
+  for word in 0..4 { head[word] = first_block[word] }
 
   Trial { stream: self, index, ready: 4, head }
 }
@@ -206,13 +202,11 @@ simd fn Stream.heads(self, first: TrialIndex, size: Int, blocks: Int) -> [Head; 
 
   var group = [[u64(0); group_size]; 4], heads = [[u64(0); head_size]; group_size + 1]
   for number in 0..blocks {
+    // Each pass makes every head one block longer.
     invariant every k in 0..size { @starts_with(first + k, heads[k], 4 * number) }
 
     @fill_group(first, size, u64(number), edit group)
     for k in 0..group_size {
-      invariant every j in 0..size { @starts_with(first + j, heads[j], 4 * number) }
-      invariant every j in 0..min(k, size) { @starts_with(first + j, heads[j], 4 * number + 4) }
-
       for word in 0..4 { heads[k][4 * number + word] = group[word][k] }
     }
   }
@@ -236,8 +230,6 @@ fn Stream.fill_group(self, first: TrialIndex, size: Int, number: u64, edit group
     philox.scramble_group(@key, number, u64(first), edit group)
   } else {
     for k in 0..size {
-      invariant every j in 0..k { philox.block_in(group, j) == @block(first + j, number) }
-
       block = @block(first + k, number)
       for word in 0..4 { group[word][k] = block[word] }
     }
