@@ -10,7 +10,8 @@ import local/hailstorm { Stream, Trial, WeightedTable }
 
 const cents_by_size = [50_00, 900_00, 12_000_00]
 
-fn damage(edit trial: Trial, sizes: WeightedTable) -> Int {
+// Without `inline`, a helper that several runs call makes each of them up to half as slow again.
+inline fn damage(edit trial: Trial, sizes: WeightedTable) -> Int {
   typical = F64(cents_by_size[trial.choose(sizes)])
   cents = typical * trial.uniform() * (0.3 * trial.normal()).exp()
   cents.to_int() else panic("the damage is finite")
@@ -50,7 +51,7 @@ A copy of a trial repeats the original's draws, so pass a trial to a helper with
 
 ## The demo
 demo/ prices hail cover for a vineyard, with four draws a storm and made-up figures. This run takes
-about 5.5 seconds on four cores of a Xeon server. Set `STET_CORES=1` to get the same report from one.
+about 4 seconds on four cores of a Xeon server. Set `STET_CORES=1` to get the same report from one.
 
 ```text
 $ stet build demo/main.stet -o tmp/hail
@@ -64,9 +65,26 @@ Worst storm      $399,998.82, at index 240,363,055
                  egg-sized hail on 100.00% of the ripening vines
 ```
 
+## Speed and memory
+bench/ times an insurer's pricing run: `stet build bench/main.stet -o tmp/bench && tmp/bench`. These
+are the best times on four cores of a shared Xeon server with AVX-512, which is half as slow again
+when it's busy. The peak memory is about 125 MB.
+
+| Part | Time |
+|-|-|
+| A total of a billion storms, with four draws each | 3.1 s |
+| 100 million years of storms from a million events, folded into 400,000 bins | 5.3 s |
+| 100,000 totals of 1,000 storms, one after another | 0.5 s |
+
+- A run makes its trials' first values 32 trials at a time, in vectors if the processor has AVX-512.
+  Your `stet build` always uses the vectors, so on other processors only a release has its full speed.
+- A fold copies and joins its tally 1,024 times, and each core holds about ten copies at most.
+- A trial takes about 350 bytes. To keep many, keep their indexes and positions.
+
 ## What's proved
 - Jumping to a position gives the same raw value as stepping there. That value depends only on the
-  stream, the trial's index and the position, whatever was drawn before.
+  stream, the trial's index and the position, whatever was drawn before. It's the same whether it's
+  made in advance for a run, in vectors or by itself.
 - Every draw moves on by exactly one position, and stays in its stream and trial.
 - `uniform` and `below` stay in their ranges.
 - A weighted choice is always an index into the weights, and never one whose weight is 0. A table is
@@ -77,7 +95,8 @@ and `fold` change nothing but their own trial and tally.
 
 ## What's only tested
 - Totals match a plain loop however they're split into batches, and the demo's report is the same when
-  it's allowed 1, 2, 3, 4, 7 or 16 cores.
+  it's allowed 1, 2, 3, 4, 7 or 16 cores. The benchmark's answers are those of the untuned package.
+- A run visits each of its trials once, and a fold cuts and joins its parts as it always has.
 - Philox gives its published answers, and a seed gives the numbers that were recorded for it.
 - A jump gives the same `normal` and `below` draws as stepping does.
 - Preparing a table from valid weights never panics, and gives each outcome its share of the 2^64 raw
