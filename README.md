@@ -10,7 +10,7 @@ import local/hailstorm { Stream, Trial, WeightedTable }
 
 const cents_by_size = [50_00, 900_00, 12_000_00]
 
-// Without `inline`, a helper that several runs call makes each of them up to half as slow again.
+// Without `inline`, a helper that several runs call can make each of them take half as long again.
 inline fn damage(edit trial: Trial, sizes: WeightedTable) -> Int {
   typical = F64(cents_by_size[trial.choose(sizes)])
   cents = typical * trial.uniform() * (0.3 * trial.normal()).exp()
@@ -51,7 +51,7 @@ A copy of a trial repeats the original's draws, so pass a trial to a helper with
 
 ## The demo
 demo/ prices hail cover for a vineyard, with four draws a storm and made-up figures. This run takes
-about 4 seconds on four cores of a Xeon server. Set `STET_CORES=1` to get the same report from one.
+about 4.5 seconds on four cores of a Xeon server. Set `STET_CORES=1` to get the same report from one.
 
 ```text
 $ stet build demo/main.stet -o tmp/hail
@@ -67,7 +67,7 @@ Worst storm      $399,998.82, at index 240,363,055
 
 ## Speed and memory
 bench/ times an insurer's pricing run: `stet build bench/main.stet -o tmp/bench && tmp/bench`. These
-are the best times on four cores of a shared Xeon server with AVX-512, which is half as slow again
+are the best times on four cores of a shared Xeon server with AVX-512, which takes up to twice as long
 when it's busy. The peak memory is about 125 MB.
 
 | Part | Time |
