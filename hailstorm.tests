@@ -253,6 +253,67 @@ test "a fold sees each trial once, in order and at position 0" {
   expect seen == List.filled_by(count, offset => (first + offset, u64(0)))
 }
 
+// A fold as NOTES.md describes it, with lone trials on one core. It shares no code with parts.stet.
+fn plain_fold<Tally: Owned + Copy>(
+  stream: Stream,
+  count: Int,
+  empty: Tally,
+  add: fn(edit Tally, edit Trial),
+  join: fn(edit Tally, take Tally),
+  first: TrialIndex,
+) -> Tally {
+  var tallies = List.filled(1024, empty)
+  for part in 0..1024 {
+    for offset in count * part / 1024..count * (part + 1) / 1024 {
+      var trial = stream.trial(first + offset)
+      add(edit tallies[part], edit trial)
+    }
+  }
+
+  while tallies.size > 1 {
+    for pair in 0..tallies.size / 2 {
+      var tally = tallies[2 * pair]
+      join(edit tally, tallies[2 * pair + 1])
+      tallies[pair] = tally
+    }
+
+    tallies.truncate(tallies.size / 2)
+  }
+
+  tallies[0]
+}
+
+// The amounts differ so much in size that nearly any other order of adding rounds differently.
+fn add_float(edit sum: F64, edit trial: Trial) { sum += trial.normal() * F64(1 << trial.below(20)) }
+
+fn join_floats(edit sum: F64, take later: F64) { sum += later }
+
+fn expect_plain_float(stream: Stream, count: Int, first: TrialIndex) {
+  expect stream.fold(count, 0.0, add_float, join_floats, first).bits()
+    == plain_fold(stream, count, 0.0, add_float, join_floats, first).bits()
+}
+
+test "a tally of floats has the plain fold's bits" (seed: u64, count: BatchSize, first: u32) {
+  expect_plain_float(Stream.new(seed), count, first)
+}
+
+test "so does one whose parts have several groups" {
+  expect_plain_float(Stream.new(14), 140_003, 5)
+}
+
+// Two sums can round alike by luck, so this tally spells out every step, and each copy of `empty`.
+test "a fold of any size cuts and joins as the plain fold does" {
+  count = each(0, 1, 2, 3, 31, 32, 33, 100, 999, 1000, 1023, 1024, 1025, 4096, 4097, 40_000)
+  first = each(0, Int.max_value() - max(count - 1, 0))
+  stream = Stream.new(15)
+  expect stream.fold(count, Text("e"), spell_trial, spell_join, first)
+    == plain_fold(stream, count, Text("e"), spell_trial, spell_join, first)
+}
+
+fn spell_trial(edit text: Text, edit trial: Trial) { text.add(" {trial.index % 100_000}") }
+
+fn spell_join(edit text: Text, take later: Text) { text = "({text} {later})" }
+
 test "a total can pass the range of an Int" {
   amount = each(Int.max_value(), Int.min_value())
   expect Stream.new(8).total(5000, (edit _) => amount) == i128(amount) * 5000
@@ -305,4 +366,12 @@ test "normal draws and choices are the same to the last bit" {
 
   choices = WeightedTable.new([55, 28, 0, 12, 4, 1])
   expect stream.total(1000, (edit trial) => trial.choose(choices) * trial.index) == 417_260
+}
+
+// These were recorded from the package as it was before it was tuned.
+test "a tally of floats is the same to the last bit" {
+  stream = Stream.new(2027)
+  expect stream.fold(10, 0.0, add_float, join_floats) == -484072.05889404804
+  expect stream.fold(999, 0.0, add_float, join_floats) == 4175943.2079755682
+  expect stream.fold(50_000, 0.0, add_float, join_floats) == 9624879.515396262
 }

@@ -1,5 +1,5 @@
 #!/bin/sh
-# Runs the built demo on real threads, which the other tests don't have.
+# Runs built programs on real threads, which the other tests don't have.
 set -e
 work=$(mktemp -d)
 trap 'rm -r "$work"' EXIT
@@ -10,6 +10,11 @@ STET_CORES=1 "$work/hail" --storms 20000003 > "$work/one-core"
 for cores in 2 3 4 7 16; do
   STET_CORES=$cores "$work/hail" --storms 20000003 > "$work/more-cores"
   diff "$work/one-core" "$work/more-cores"
+done
+
+stet build test/order.stet -o "$work/order" --quiet
+for cores in 1 2 3 4 7 16; do
+  STET_CORES=$cores "$work/order"
 done
 
 # This is the report in README.md.

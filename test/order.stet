@@ -1,0 +1,65 @@
+// Checks the answers that would change with the order of the work. test/cores.sh runs this again
+// on other numbers of cores.
+import hailstorm { Stream, Trial }
+
+data Refused { index: Int }
+
+// The floats were recorded before the package was tuned.
+const float_tallies = [
+  (10, -484072.05889404804),
+  (999, 4175943.2079755682),
+  (50_000, 9624879.515396262),
+  (5_000_011, 159942326.3608704),
+]
+
+fn float_tally(stream: Stream, count: Int) -> F64 {
+  stream.fold(
+    count,
+    0.0,
+    (edit sum, edit trial) => { sum += trial.normal() * F64(1 << trial.below(20)) },
+    (edit sum, take later) => { sum += later },
+  )
+}
+
+fn refuse_from(lowest: Int, edit trial: Trial) -> Int {
+  if trial.index >= lowest { fail Refused { index: trial.index } }
+  trial.below(100)
+}
+
+// The whole second half of the run fails, so another core meets a failure long before the lowest.
+fn fails_at_lowest(stream: Stream, count: Int) -> Bool {
+  lowest = count / 2 - 1
+  var failures = List<Int>()
+  _ = stream.total(count, (edit trial) => refuse_from(lowest, edit trial)) catch e {
+    failures.push(e.index)
+  }
+
+  _ = stream.fold(
+    count,
+    0,
+    (edit sum, edit trial) => { sum += refuse_from(lowest, edit trial) },
+    (edit sum, take later) => { sum += later },
+  ) catch e {
+    failures.push(e.index)
+  }
+
+  failures == [lowest, lowest]
+}
+
+fn main() -> u8 {
+  stream = Stream.new(2027)
+  for (count, recorded) in float_tallies {
+    found = float_tally(stream, count)
+    if found != recorded {
+      Log.line("{count} floats add up to {found}, and not {recorded}")
+      return 1
+    }
+
+    if not fails_at_lowest(stream, count) {
+      Log.line("a run of {count} trials doesn't fail as its lowest failing trial did")
+      return 1
+    }
+  }
+
+  0
+}
