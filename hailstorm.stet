@@ -279,6 +279,7 @@ inline fn Trial.later_value(edit self) -> u64 {
 
 // Draws a multiple of 2^-53 that's at least 0 and less than 1. All are equally likely.
 pub inline fn Trial.uniform(edit self) -> F64 {
+  claim result == uniform.fraction(@stream.raw_at(@index, old @position))
   claim 0.0 <= result < 1.0
   claim @is_one_step_after(old self)
   claim never allocates
@@ -290,27 +291,48 @@ pub inline fn Trial.uniform(edit self) -> F64 {
 // Draws a whole number from 0 to `limit - 1`. All are equally likely, however large the limit is.
 pub inline fn Trial.below(edit self, limit: Int) -> Int {
   require limit > 0
+  claim result == @stream.below_at(@index, old @position, limit)
   claim 0 <= result < limit
   claim @is_one_step_after(old self)
   claim never allocates
 
   position = @position
-  var value = @raw(), attempt: u64 = 0
+  uniform.below(@raw(), limit) else @stream.slow_below(@index, position, limit)
+}
+
+// What `below` draws at this position. It's given no Trial, so it can't depend on a trial's past.
+spec fn Stream.below_at(self, index: TrialIndex, position: u64, limit: Int) -> Int {
+  require limit > 0
+
+  uniform.below(@raw_at(index, position), limit) else @slow_below(index, position, limit)
+}
+
+fn Stream.slow_below(self, index: TrialIndex, position: u64, limit: Int) -> Int {
+  require limit > 0
+  claim 0 <= result < limit
+
+  var attempt: u64 = 0
   loop {
-    if uniform.below(value, limit) is some(number) { return number }
-    value = @stream.spares(@index, position, attempt)[0]
+    if uniform.below(@spares(index, position, attempt)[0], limit) is some(number) { return number }
     attempt += 1
   }
 }
 
 // Draws from the normal distribution with a mean of 0 and a standard deviation of 1.
 pub inline fn Trial.normal(edit self) -> F64 {
+  claim identical(result, @stream.normal_at(@index, old @position))
   claim @is_one_step_after(old self)
   claim never allocates
 
   position = @position
   value = @raw()
   ziggurat.quick_normal(value) else @stream.slow_normal(@index, position, value)
+}
+
+// What `normal` draws at this position.
+spec fn Stream.normal_at(self, index: TrialIndex, position: u64) -> F64 {
+  value = @raw_at(index, position)
+  ziggurat.quick_normal(value) else @slow_normal(index, position, value)
 }
 
 fn Stream.slow_normal(self, index: TrialIndex, position: u64, value: u64) -> F64 {

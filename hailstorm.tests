@@ -215,6 +215,23 @@ test "choices that look ahead to the next trial are those of a lone trial" {
   })
 }
 
+// A quarter of the values are rejected below this limit, so the spare values are compared too.
+fn draw_each_kind(edit trial: Trial) -> List<u64> {
+  [trial.uniform().bits(), u64(trial.below(3 << 61)), trial.normal().bits(), trial.raw()]
+}
+
+test "every kind of draw in a run is that of a lone trial that jumps there" {
+  rounds = each(1, 2, 5)
+  stream = Stream.new(16)
+  stream.each_trial(0, 20 * group_size + 1, (edit trial) => {
+    for _ in 0..rounds {
+      var lone = stream.trial(trial.index)
+      lone.jump_to(trial.position)
+      expect draw_each_kind(edit trial) == draw_each_kind(edit lone)
+    }
+  })
+}
+
 test "a trial that's replaced in a run doesn't disturb the next" {
   stream = Stream.new(11)
   stream.each_trial(0, 3 * group_size, (edit trial) => {
