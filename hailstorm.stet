@@ -7,6 +7,8 @@
 
 pub module
 
+part plain
+
 import ./forecast { Forecast, most_blocks }
 import ./parts
 import ./philox { Block, Group, Key, group_size }
@@ -105,21 +107,53 @@ pub inline fn Stream.total<E>(
 ) -> i128 fails E {
   require count >= 0, count - 1 <= Int.max_value() - first
 
-  parts.total(count, (start, end) => {
-    // Adding Ints is quicker, so `recent` takes as many amounts as it can hold.
-    var earlier = i128(0), recent = 0
-    @each_trial(first + start, end - start, (edit trial) => {
-      more = amount(edit trial)
-      if recent.checked_add(more) is some(sum) {
-        recent = sum
-      } else {
-        earlier += recent
-        recent = more
-      }
-    })
+  // Every trial is counted once, with the amount that it has when it's run alone.
+  claim if succeeds and every index in first..first + count { @amount_repeats(index, amount) } {
+    @plain_total(first, first + count, amount) == result
+  }
 
-    earlier + recent
+  prove every start in 0..=count {
+    every end in start..=count {
+      @lone_amounts(first, count, amount).sum(start, end)
+        == @plain_total(first + start, first + end, amount)
+    }
+  } by {
+    amounts_agree(self, first, count, start, end, amount)
+  }
+
+  parts.total(count, (start, end) => @total_of_part(first + start, end - start, amount))
+}
+
+inline fn Stream.total_of_part<E>(
+  self,
+  first: TrialIndex,
+  count: Int,
+  amount: pure fn(edit Trial) -> Int fails E,
+) -> i128 fails E {
+  claim if succeeds and every index in first..first + count { @amount_repeats(index, amount) } {
+    @plain_total(first, first + count, amount) == result
+  }
+
+  // Adding Ints is quicker, so `recent` takes as many amounts as it can hold.
+  var earlier = i128(0), recent = 0
+  @each_trial(first, count, (offset, edit trial) => {
+    invariant if every index in first..first + count { @amount_repeats(index, amount) } {
+      @plain_total(first, first + offset, amount) == earlier + recent
+    }
+
+    prove trial.index == first + offset
+    spec fresh = trial
+    more = amount(edit trial)
+    prove amount_for(fresh, amount) == more
+    if recent.checked_add(more) is some(sum) {
+      recent = sum
+    } else {
+      earlier += recent
+      recent = more
+    }
   })
+
+  earlier + recent
 }
 
 // Like `total`, for a tally of your own. The run is cut into parts. Each part starts with a copy of
@@ -140,7 +174,7 @@ pub inline fn Stream.fold<Tally: Owned + Copy, E>(
   parts.fold(count, (start, end) => {
     var tally = empty
     if start < end {
-      @each_trial(first + start, end - start, (edit trial) => add(edit tally, edit trial))
+      @each_trial(first + start, end - start, (_, edit trial) => add(edit tally, edit trial))
     }
 
     tally
@@ -151,9 +185,15 @@ pub inline fn Stream.fold<Tally: Owned + Copy, E>(
 // are used. That also keeps them out from between the trials' reads of large tables, so that the
 // processor can wait for more of those at once.
 //
+// `visit` is also given the number of trials before its own, for a proof to count by.
+//
 // This is `simd` so that the caller's code gets the processor's newer instructions too.
-simd fn Stream.each_trial<E>(self, first: TrialIndex, count: Int, visit: fn(edit Trial) fails E)
-    fails E {
+simd fn Stream.each_trial<E>(
+  self,
+  first: TrialIndex,
+  count: Int,
+  visit: fn(Int, edit Trial) fails E,
+) fails E {
   var group = [[u64(0); group_size]; 4], forecast = Forecast.new()
   for done in 0..count by group_size {
     start = first + done
@@ -166,7 +206,7 @@ simd fn Stream.each_trial<E>(self, first: TrialIndex, count: Int, visit: fn(edit
       @fill_group(start, size, 0, edit group)
       for k in 0..size {
         var trial = @trial_with(start + k, philox.block_in(group, k))
-        visit(edit trial)
+        visit(done + k, edit trial)
         draws = trial.draws_from_start()
       }
     } else {
@@ -180,7 +220,7 @@ simd fn Stream.each_trial<E>(self, first: TrialIndex, count: Int, visit: fn(edit
           next_head: heads[k + 1],
         }
 
-        visit(edit trial)
+        visit(done + k, edit trial)
         draws = trial.draws_from_start()
       }
     }

@@ -195,7 +195,7 @@ test "values that are made in advance are those of a lone trial" {
   first = each(0, Int.max_value() - size + 1)
   stream = Stream.new(10)
   var next = 0
-  stream.each_trial(first, size, (edit trial) => {
+  stream.each_trial(first, size, (_, edit trial) => {
     var lone = stream.trial(first + next)
     expect walk(edit trial, steps) == walk(edit lone, steps)
     next += 1
@@ -207,7 +207,7 @@ test "values that are made in advance are those of a lone trial" {
 test "choices that look ahead to the next trial are those of a lone trial" {
   stream = Stream.new(13)
   choices = WeightedTable.new(List.filled_by(100, i => i % 7))
-  stream.each_trial(0, 2 * group_size + 1, (edit trial) => {
+  stream.each_trial(0, 2 * group_size + 1, (_, edit trial) => {
     for position in 0..head_size + 2 {
       expect trial.choose(choices)
         == choices.outcome_of(plain_raw(13, [], trial.index, u64(position)))
@@ -223,7 +223,7 @@ fn draw_each_kind(edit trial: Trial) -> List<u64> {
 test "every kind of draw in a run is that of a lone trial that jumps there" {
   rounds = each(1, 2, 5)
   stream = Stream.new(16)
-  stream.each_trial(0, 20 * group_size + 1, (edit trial) => {
+  stream.each_trial(0, 20 * group_size + 1, (_, edit trial) => {
     for _ in 0..rounds {
       var lone = stream.trial(trial.index)
       lone.jump_to(trial.position)
@@ -234,7 +234,7 @@ test "every kind of draw in a run is that of a lone trial that jumps there" {
 
 test "a trial that's replaced in a run doesn't disturb the next" {
   stream = Stream.new(11)
-  stream.each_trial(0, 3 * group_size, (edit trial) => {
+  stream.each_trial(0, 3 * group_size, (_, edit trial) => {
     var lone = stream.trial(trial.index)
     expect walk(edit trial, 12) == walk(edit lone, 12)
     trial = Stream.new(12).trial(1)

@@ -1,6 +1,8 @@
 // Cuts a run into parts, shares them among the cores, and merges what they return.
 import parallel
 
+part parts_proof
+
 // A fold has this many parts whatever the number of cores. It joins them in pairs, then the pairs
 // in pairs, and so on. A tally of floats depends on both, so changing either would change its
 // answer.
@@ -62,6 +64,13 @@ fn trials_before(part: Int, count: Int) -> Int { Int(i128(count) * part / parts_
 pub inline fn total<E>(count: Int, sum_of: pure fn(Int, Int) -> i128 fails E) -> i128 fails E {
   require count >= 0
 
+  // However the run is cut, each trial's amount is added once.
+  claim if succeeds {
+    every amounts: Amounts {
+      if amounts.are_added_by(count, sum_of) { amounts.sum(0, count) == result }
+    }
+  }
+
   if count == 0 { return 0 }
 
   size = count.ceil_div((count / small_part).clamp(fewest_parts, parts_per_fold))
@@ -70,7 +79,31 @@ pub inline fn total<E>(count: Int, sum_of: pure fn(Int, Int) -> i128 fails E) ->
     sum_of(start, start + min(size, count - start))
   })
 
+  prove every part in 0..sums.size { 0 <= part * size < count }
+  prove every part in 0..sums.size {
+    sum_for(part * size, part * size + min(size, count - part * size), sum_of) == sums[part]
+  }
+
   var all = i128(0)
-  for sum in sums { all += sum }
+  for part, sum in sums {
+    spec start = min(part * size, count)
+
+    invariant every amounts: Amounts {
+      if amounts.are_added_by(count, sum_of) { amounts.sum(0, start) == all }
+    }
+
+    prove 0 <= part * size < count
+    spec end = part * size + min(size, count - part * size)
+    prove sum_for(start, end, sum_of) == sum
+    prove every amounts: Amounts {
+      if amounts.are_added_by(count, sum_of) { amounts.sum(0, end) == all + sum }
+    } by {
+      prove amounts.sum(start, end) == sum
+      sums_join(amounts, 0, start, end)
+    }
+
+    all += sum
+  }
+
   all
 }

@@ -1,0 +1,77 @@
+// Plain runs, which `total` and `fold` are proved to match. They start each trial by itself, and
+// share no code with the real runs. Only proofs use them.
+//
+// A closure is given a whole Trial, so for all that the prover knows, it could tell a run's trial
+// from a lone one by what was made in advance. A user's can't, since those fields are private and
+// no draw depends on them. So each claim has that as its condition, and proved.stet shows that a
+// closure which makes every kind of draw meets it.
+part of hailstorm
+
+// What `amount` returns for this trial. To a proof, it's none if the call fails or never returns.
+internal fn amount_for<E>(trial: Trial, amount: pure fn(edit Trial) -> Int fails E) -> Int? {
+  var own = copy trial
+  amount(edit own) catch _ { return none }
+}
+
+internal spec fn Stream.lone_amount<E>(
+  self,
+  index: Int,
+  amount: pure fn(edit Trial) -> Int fails E,
+) -> Int? {
+  if 0 <= index <= Int.max_value() { amount_for(@trial(index), amount) } else { none }
+}
+
+// Whether `amount` can't tell the lone trial at this index from any other that starts there.
+internal spec fn Stream.amount_repeats<E>(
+  self,
+  index: Int,
+  amount: pure fn(edit Trial) -> Int fails E,
+) -> Bool {
+  every trial: Trial {
+    if trial.is_start_of(self, index) and amount_for(trial, amount) returns some(found) {
+      @lone_amount(index, amount) == found
+    }
+  }
+}
+
+spec fn Trial.is_start_of(self, stream: Stream, index: Int) -> Bool {
+  @stream == stream and @index == index and @position == 0
+}
+
+// The sum of the amounts of the trials in `start..end`, or none if one of them has no amount.
+internal spec fn Stream.plain_total<E>(
+  self,
+  start: Int,
+  end: Int,
+  amount: pure fn(edit Trial) -> Int fails E,
+) -> Int? {
+  decreases end - start
+
+  if end <= start { return 0 }
+  (try @plain_total(start, end - 1, amount)) + (try @lone_amount(end - 1, amount))
+}
+
+spec fn Stream.lone_amounts<E>(
+  self,
+  first: Int,
+  count: Int,
+  amount: pure fn(edit Trial) -> Int fails E,
+) -> parts.Amounts {
+  parts.Amounts { items: range_list(0, count).map(offset => @lone_amount(first + offset, amount)) }
+}
+
+proof fn amounts_agree<E>(
+  stream: Stream,
+  first: Int,
+  count: Int,
+  start: Int,
+  end: Int,
+  amount: pure fn(edit Trial) -> Int fails E,
+) {
+  require 0 <= start <= end <= count
+  decreases end - start
+  claim stream.lone_amounts(first, count, amount).sum(start, end)
+    == stream.plain_total(first + start, first + end, amount)
+
+  if start < end { amounts_agree(stream, first, count, start, end - 1, amount) }
+}
