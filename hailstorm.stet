@@ -171,14 +171,42 @@ pub inline fn Stream.fold<Tally: Owned + Copy, E>(
 ) -> Tally fails E {
   require count >= 0, count - 1 <= Int.max_value() - first
 
+  // Each part adds its trials once and in order, as if they were run alone.
+  claim if succeeds and every index in first..first + count { @add_repeats(index, add) } {
+    identical(parts.joined(@plain_parts(first, count, empty, add), 0, 1024, join), some(result))
+  }
+
   parts.fold(count, (start, end) => {
-    var tally = empty
-    if start < end {
-      @each_trial(first + start, end - start, (_, edit trial) => add(edit tally, edit trial))
+    // An empty part at the very end may start past the last index.
+    if start < end { @tally_of_part(first + start, end - start, empty, add) } else { empty }
+  }, join)
+}
+
+inline fn Stream.tally_of_part<Tally: Owned + Copy, E>(
+  self,
+  first: TrialIndex,
+  count: Int,
+  empty: Tally,
+  add: pure fn(edit Tally, edit Trial) fails E,
+) -> Tally fails E {
+  claim if succeeds and every index in first..first + count { @add_repeats(index, add) } {
+    identical(@plain_tally(first, first + count, empty, add), some(result))
+  }
+
+  var tally = empty
+  @each_trial(first, count, (offset, edit trial) => {
+    invariant if every index in first..first + count { @add_repeats(index, add) } {
+      identical(@plain_tally(first, first + offset, empty, add), some(tally))
     }
 
-    tally
-  }, join)
+    prove trial.index == first + offset
+    spec fresh = trial
+    spec before = tally
+    add(edit tally, edit trial)
+    prove identical(tally_after(before, fresh, add), some(tally))
+  })
+
+  tally
 }
 
 // A block is a long chain of multiplications, so a group's blocks are made side by side, before any

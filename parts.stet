@@ -19,16 +19,24 @@ const fewest_parts = 32
 
 // Joins the tallies of the parts of `0..count`. `tally_of` is given a part's start and end, which
 // may be equal.
-pub inline fn fold<Tally: Owned, E>(
+pub inline fn fold<Tally: Owned + Copy, E>(
   count: Int,
   tally_of: pure fn(Int, Int) -> Tally fails E,
   join: pure fn(edit Tally, take Tally),
 ) -> Tally fails E {
+  claim if succeeds {
+    every tallies: List<Tally?> {
+      if are_made_by(tallies, count, tally_of) {
+        identical(joined(tallies, 0, 1024, join), some(result))
+      }
+    }
+  }
+
   fold_range(0, parts_per_fold, count, tally_of, join)
 }
 
 // Two halves are joined as soon as both are done, so a core holds about ten tallies at most.
-fn fold_range<Tally: Owned, E>(
+fn fold_range<Tally: Owned + Copy, E>(
   first_part: Int,
   parts: Int,
   count: Int,
@@ -36,6 +44,13 @@ fn fold_range<Tally: Owned, E>(
   join: pure fn(edit Tally, take Tally),
 ) -> Tally fails E {
   decreases parts
+  claim if succeeds and 0 <= first_part < first_part + parts <= 1024 {
+    every tallies: List<Tally?> {
+      if are_made_by(tallies, count, tally_of) {
+        identical(joined(tallies, first_part, parts, join), some(result))
+      }
+    }
+  }
 
   start = trials_before(first_part, count)
   end = trials_before(first_part + parts, count)
@@ -48,11 +63,12 @@ fn fold_range<Tally: Owned, E>(
     return tally
   }
 
-  var halves =
-    parallel.filled_by(2, k => fold_range(first_part + k * half, half, count, tally_of, join))
+  (early, later) = parallel.both_complete(
+    () => fold_range(first_part, half, count, tally_of, join),
+    () => fold_range(first_part + half, half, count, tally_of, join),
+  )
 
-  later = halves.remove(1)
-  var tally = halves.remove(0)
+  var tally = early
   join(edit tally, later)
   tally
 }

@@ -42,3 +42,52 @@ proof fn sums_join(amounts: Amounts, start: Int, middle: Int, end: Int) {
 
   if middle < end { sums_join(amounts, start, middle, end - 1) }
 }
+
+// Whether `tallies` has what `tally_of` returns for each of a fold's parts. The 1,024 is written
+// out, so that a change to `parts_per_fold` breaks the proof.
+pub spec fn are_made_by<Tally: Owned + Copy, E>(
+  tallies: [Tally?],
+  count: Int,
+  tally_of: pure fn(Int, Int) -> Tally fails E,
+) -> Bool {
+  0 <= count <= Int.max_value() and tallies.size == 1024 and every part in 0..1024 {
+    if tally_for(count * part / 1024, count * (part + 1) / 1024, tally_of) is some(tally) {
+      identical(tallies[part], some(tally))
+    }
+  }
+}
+
+fn tally_for<Tally: Owned + Copy, E>(
+  start: Int,
+  end: Int,
+  tally_of: pure fn(Int, Int) -> Tally fails E,
+) -> Tally? {
+  tally_of(start, end) catch _ { return none }
+}
+
+// Joins `parts` tallies from `first` on in pairs, and then pairs of pairs, if none is missing.
+pub spec fn joined<Tally: Owned + Copy>(
+  tallies: [Tally?],
+  first: Int,
+  parts: Int,
+  join: pure fn(edit Tally, take Tally),
+) -> Tally? {
+  decreases parts
+
+  if parts <= 1 { return try tallies.get(first) }
+  half = parts / 2
+  paired(
+    try joined(tallies, first, half, join),
+    try joined(tallies, first + half, half, join),
+    join,
+  )
+}
+
+fn paired<Tally: Owned + Copy>(
+  take early: Tally,
+  take later: Tally,
+  join: pure fn(edit Tally, take Tally),
+) -> Tally? {
+  join(edit early, later)
+  early
+}

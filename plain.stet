@@ -75,3 +75,65 @@ proof fn amounts_agree<E>(
 
   if start < end { amounts_agree(stream, first, count, start, end - 1, amount) }
 }
+
+// What `add` makes of this tally and this trial.
+internal fn tally_after<Tally: Owned + Copy, E>(
+  take tally: Tally,
+  trial: Trial,
+  add: pure fn(edit Tally, edit Trial) fails E,
+) -> Tally? {
+  var own = copy trial
+  add(edit tally, edit own) catch _ { return none }
+  tally
+}
+
+internal spec fn Stream.add_lone<Tally: Owned + Copy, E>(
+  self,
+  tally: Tally,
+  index: Int,
+  add: pure fn(edit Tally, edit Trial) fails E,
+) -> Tally? {
+  if 0 <= index <= Int.max_value() { tally_after(tally, @trial(index), add) } else { none }
+}
+
+// Whether `add` can't tell the lone trial at this index from any other that starts there.
+internal spec fn Stream.add_repeats<Tally: Owned + Copy, E>(
+  self,
+  index: Int,
+  add: pure fn(edit Tally, edit Trial) fails E,
+) -> Bool {
+  every tally: Tally {
+    every trial: Trial {
+      if trial.is_start_of(self, index) and tally_after(tally, trial, add) returns some(found) {
+        identical(@add_lone(tally, index, add), some(found))
+      }
+    }
+  }
+}
+
+// Adds the trials in `start..end` to `empty`, in order.
+internal spec fn Stream.plain_tally<Tally: Owned + Copy, E>(
+  self,
+  start: Int,
+  end: Int,
+  empty: Tally,
+  add: pure fn(edit Tally, edit Trial) fails E,
+) -> Tally? {
+  decreases end - start
+
+  if end <= start { return empty }
+  @add_lone(try @plain_tally(start, end - 1, empty, add), end - 1, add)
+}
+
+// The tallies of a fold's 1,024 parts.
+internal spec fn Stream.plain_parts<Tally: Owned + Copy, E>(
+  self,
+  first: Int,
+  count: Int,
+  empty: Tally,
+  add: pure fn(edit Tally, edit Trial) fails E,
+) -> List<Tally?> {
+  range_list(0, 1024).map(
+    part => @plain_tally(first + count * part / 1024, first + count * (part + 1) / 1024, empty, add)
+  )
+}
