@@ -83,7 +83,7 @@ pub spec fn joined<Tally: Owned + Copy>(
   )
 }
 
-fn paired<Tally: Owned + Copy>(
+pub fn paired<Tally: Owned + Copy>(
   take early: Tally,
   take later: Tally,
   join: pure fn(edit Tally, take Tally),
