@@ -4,6 +4,8 @@
 // they are then dealt into equal columns so that no column holds more than two outcomes. It's all
 // done in whole numbers, so no ticket is lost to rounding.
 
+part weighted_proof
+
 const all_tickets: i128 = 1 << 64
 
 // Why a list of weights can't make a table. `negative` holds the weight's index.
@@ -35,6 +37,8 @@ type Shift = Int where 1 <= it <= 63
 pub fn WeightedTable.new(weights: [Int]) -> WeightedTable fails WeightError {
   claim fails == (weights.any(weight => weight < 0) or not (0 < weights.sum() <= Int.max_value()))
   claim if succeeds { result.size == weights.size }
+  claim never panics
+  claim terminates
 
   // Whatever is drawn is in the list, and has some weight.
   claim if succeeds {
@@ -67,6 +71,9 @@ internal inline fn WeightedTable.prefetch(self, ticket: u64) {
 }
 
 fn total_weight(weights: [Int]) -> Int fails WeightError {
+  claim fails == (weights.any(weight => weight < 0) or not (0 < weights.sum() <= Int.max_value()))
+  claim if succeeds { result == weights.sum() }
+
   var total = 0
   for index, weight in weights {
     if weight < 0 { fail :negative(index) }
@@ -80,13 +87,20 @@ fn total_weight(weights: [Int]) -> Int fails WeightError {
 // It rounds the running total and not each share, so that the shares add up to all the tickets.
 fn share_tickets(weights: [Int], total: Int) -> List<i128> {
   require total > 0
+  proved require total == weights.sum(), every weight in weights { weight >= 0 }
   claim result.size == weights.size
+  claim result.sum() == all_tickets and every count in result { count >= 0 }
   claim every i, weight in weights {
     if weight == 0 { result[i] == 0 }
   }
 
   var tickets = List<i128>(), weight_so_far = 0, tickets_so_far = i128(0)
-  for weight in weights {
+  for at, weight in weights {
+    invariant weight_so_far == weights[..at].sum() and 0 <= weight_so_far <= total
+    invariant tickets_so_far == all_tickets * weight_so_far / total
+    invariant tickets.sum() == tickets_so_far and every count in tickets { count >= 0 }
+
+    prove weights[..at + 1].sum() <= total
     weight_so_far += weight
     due = all_tickets * weight_so_far / total
     tickets.push(due - tickets_so_far)
@@ -98,43 +112,58 @@ fn share_tickets(weights: [Int], total: Int) -> List<i128> {
 
 // Tops up the column of each outcome that can't fill it from one that can, in Vose's order.
 fn deal(take tickets: List<i128>, shift: Shift) -> List<Column> {
+  proved require tickets.size == 1 << (64 - shift), tickets.sum() == all_tickets
+  proved require every count in tickets { count >= 0 }
   claim result.size == (old tickets).size
   claim every i, column in result { column.serves_only_holders(i, shift, old tickets) }
+  claim never panics
+  claim terminates
 
   spec shares = tickets
   capacity = i128(1) << shift
+  prove capacity * tickets.size == all_tickets
 
   // An outcome that's left with exactly one column's worth keeps the column that it starts with.
   var columns = List.filled_by(tickets.size, index => Column { cut: 0, alias: index })
   var short = List<Size>(), ample = List<Size>()
   for index, count in tickets {
-    invariant every i in short { i < tickets.size and tickets[i] < capacity }
-    invariant every i in 0..index { short.has(i) or shares[i] > 0 }
+    invariant every i in short { i < index and tickets[i] < capacity }
+    invariant every i in ample { i < index and tickets[i] >= capacity }
+    invariant every i in 0..index { short.has(i) or ample.has(i) }
+    invariant has_no_repeats(short) and has_no_repeats(ample)
+    invariant short.size + ample.size == index
 
     if count < capacity { short.push(index) } else { ample.push(index) }
   }
 
   while short.pop() is some(index) {
-    invariant every i, count in tickets { count <= shares[i] }
-    invariant every i in short { i < tickets.size and tickets[i] < capacity }
-    invariant every i in ample { i < tickets.size and shares[i] > 0 }
+    invariant tickets.size == shares.size and columns.size == shares.size
+    invariant tickets.sum() == all_tickets
+    invariant every i in short {
+      i < tickets.size and 0 <= tickets[i] < capacity and tickets[i] <= shares[i]
+    }
+
+    invariant every i in ample {
+      i < tickets.size and capacity <= tickets[i] <= all_tickets and tickets[i] <= shares[i]
+    }
+
+    invariant every i, count in tickets { count == capacity or short.has(i) or ample.has(i) }
+    invariant has_no_repeats(short) and has_no_repeats(ample)
+    invariant short.size + ample.size <= tickets.size
     invariant every i, column in columns {
       short.has(i) or column.serves_only_holders(i, shift, shares)
     }
 
+    decreases short.size + ample.size
+
+    proof some_have_more(tickets, capacity, index)
     alias = ample.pop() else panic("the tickets fill the columns exactly")
+    prove capacity * index + capacity <= all_tickets
     columns[index] = Column { cut: u64(capacity * index + tickets[index]), alias }
     tickets[alias] -= capacity - tickets[index]
+    tickets[index] = capacity  // Its column is full now, so the list's sum stays the same.
     if tickets[alias] < capacity { short.push(alias) } else { ample.push(alias) }
   }
 
   columns
-}
-
-// Whether the column at this index gives tickets only to outcomes whose share has some.
-spec fn Column.serves_only_holders(self, index: Int, shift: Shift, shares: [i128]) -> Bool {
-  @alias < shares.size
-    and shares[@alias] > 0
-    and 0 <= index < shares.size
-    and (@cut <= (1 << shift) * index or shares[index] > 0)
 }
