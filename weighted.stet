@@ -40,6 +40,13 @@ pub fn WeightedTable.new(weights: [Int]) -> WeightedTable fails WeightError {
   claim never panics
   claim terminates
 
+  // Each index has its exact share of the raw values, rounded up or down.
+  claim if succeeds {
+    every i, weight in weights {
+      is_fair_share(result.tickets_below(1 << 64, i), weight, weights.sum())
+    }
+  }
+
   // Whatever is drawn is in the list, and has some weight.
   claim if succeeds {
     every ticket: u64 {
@@ -53,7 +60,14 @@ pub fn WeightedTable.new(weights: [Int]) -> WeightedTable fails WeightError {
   shift = 64 - max(1, (weights.size - 1).bit_width())
   var tickets = share_tickets(weights, total)
   tickets.grow_to(1 << (64 - shift), 0)
-  WeightedTable { size: weights.size, shift, columns: deal(tickets, shift) }
+  spec shares = tickets
+  dealt = WeightedTable { size: weights.size, shift, columns: deal(tickets, shift) }
+  prove every i, share in shares { dealt.tickets_below(1 << 64, i) == share } by {
+    columns_count_tickets(dealt, dealt.columns.size, i)
+    prove (1 << shift) * dealt.columns.size == 1 << 64
+  }
+
+  dealt
 }
 
 // Returns the outcome that holds this ticket.
@@ -63,6 +77,20 @@ pub inline fn WeightedTable.outcome_of(self, ticket: u64) -> Int {
   index = Int(ticket >> @shift)
   column = @columns[index]
   if ticket < column.cut { index } else { column.alias }
+}
+
+// How many of the tickets in `0..end` give this outcome.
+spec fn WeightedTable.tickets_below(self, end: Int, outcome: Int) -> Int {
+  require 0 <= end <= 1 << 64
+  decreases end
+
+  if end == 0 { return 0 }
+  @tickets_below(end - 1, outcome) + if @outcome_of(u64(end - 1)) == outcome { 1 } else { 0 }
+}
+
+// Whether `count` is less than one away from 2^64 * weight / total.
+spec fn is_fair_share(count: Int, weight: Int, total: Int) -> Bool {
+  -total < count * total - (1 << 64) * weight < total
 }
 
 // Starts to load what `outcome_of` will read for this ticket.
@@ -94,15 +122,19 @@ fn share_tickets(weights: [Int], total: Int) -> List<i128> {
     if weight == 0 { result[i] == 0 }
   }
 
+  claim every i, weight in weights { is_fair_share(result[i], weight, total) }
+
   var tickets = List<i128>(), weight_so_far = 0, tickets_so_far = i128(0)
   for at, weight in weights {
     invariant weight_so_far == weights[..at].sum() and 0 <= weight_so_far <= total
     invariant tickets_so_far == all_tickets * weight_so_far / total
     invariant tickets.sum() == tickets_so_far and every count in tickets { count >= 0 }
+    invariant every i in 0..at { is_fair_share(tickets[i], weights[i], total) }
 
     prove weights[..at + 1].sum() <= total
     weight_so_far += weight
     due = all_tickets * weight_so_far / total
+    prove is_fair_share(due - tickets_so_far, weight, total)
     tickets.push(due - tickets_so_far)
     tickets_so_far = due
   }
@@ -116,6 +148,7 @@ fn deal(take tickets: List<i128>, shift: Shift) -> List<Column> {
   proved require every count in tickets { count >= 0 }
   claim result.size == (old tickets).size
   claim every i, column in result { column.serves_only_holders(i, shift, old tickets) }
+  claim every i, share in old tickets { tickets_in(result, result.size, 1 << shift, i) == share }
   claim never panics
   claim terminates
 
@@ -136,7 +169,26 @@ fn deal(take tickets: List<i128>, shift: Shift) -> List<Column> {
     if count < capacity { short.push(index) } else { ample.push(index) }
   }
 
+  prove every i in 0..tickets.size {
+    tickets_in(columns, columns.size, capacity, i) == capacity
+  } by {
+    start_full(columns, columns.size, capacity, i)
+  }
+
   while short.pop() is some(index) {
+    // An outcome that's still waiting has the whole of its column, in place of what it's owed.
+    invariant every i, share in shares {
+      tickets_in(columns, columns.size, capacity, i) - capacity + tickets[i] == share
+    }
+
+    invariant every i in short {
+      i < columns.size and columns[i] == Column { cut: 0, alias: i }
+    }
+
+    invariant every i in ample {
+      i < columns.size and columns[i] == Column { cut: 0, alias: i }
+    }
+
     invariant tickets.size == shares.size and columns.size == shares.size
     invariant tickets.sum() == all_tickets
     invariant every i in short {
@@ -159,11 +211,22 @@ fn deal(take tickets: List<i128>, shift: Shift) -> List<Column> {
     proof some_have_more(tickets, capacity, index)
     alias = ample.pop() else panic("the tickets fill the columns exactly")
     prove capacity * index + capacity <= all_tickets
+    spec before = columns
     columns[index] = Column { cut: u64(capacity * index + tickets[index]), alias }
+    spec moved = capacity - tickets[index]
+    prove every i in 0..tickets.size {
+      tickets_in(columns, columns.size, capacity, i)
+        == tickets_in(before, columns.size, capacity, i)
+          + (if i == alias { moved } else if i == index { -moved } else { 0 })
+    } by {
+      one_column_differs(before, columns, index, columns.size, capacity, i)
+    }
+
     tickets[alias] -= capacity - tickets[index]
     tickets[index] = capacity  // Its column is full now, so the list's sum stays the same.
     if tickets[alias] < capacity { short.push(alias) } else { ample.push(alias) }
   }
 
+  proof all_are_mean(tickets, capacity)
   columns
 }
