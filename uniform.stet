@@ -13,10 +13,45 @@ pub inline fn below(value: u64, limit: Int) -> Int? {
   require limit > 0
   claim if result is some(number) { 0 <= number < limit }
 
+  // Each answer comes from a run of values, and all the runs are equally long.
+  claim every number in 0..limit {
+    (result == number) == (0 <= Int(value) - run_start(number, limit) < (1 << 64) / limit)
+  }
+
   range = u64(limit)
   low = value *% range
+
+  prove Int((0 -% range) % range) == (1 << 64) % limit
+  prove Int(value) * limit == Int(value.mul_high(range)) * (1 << 64) + Int(low)
+  prove every number in 0..limit {
+    (0 <= Int(value) - run_start(number, limit) < (1 << 64) / limit)
+      == ((1 << 64) % limit <= Int(value) * limit - number * (1 << 64) < 1 << 64)
+  } by {
+    run_scales(Int(value), number, limit)
+  }
 
   // The first test nearly always saves the division.
   if low < range and low < (0 -% range) % range { return none }
   Int(value.mul_high(range))
+}
+
+// The first value that gives this answer. Its whole run is made of values that a u64 can hold.
+spec fn run_start(number: Int, limit: Int) -> Int {
+  require 0 <= number < limit
+  claim 0 <= result and result + (1 << 64) / limit <= 1 << 64
+
+  (number * (1 << 64) + (1 << 64) % limit + limit - 1) / limit
+}
+
+// A run is the values whose product with `limit` has this high word, and a low word that's kept.
+proof fn run_scales(value: Int, number: Int, limit: Int) {
+  require 0 <= number < limit
+  claim (0 <= value - run_start(number, limit) < (1 << 64) / limit)
+    == ((1 << 64) % limit <= value * limit - number * (1 << 64) < 1 << 64)
+
+  start = run_start(number, limit)
+  least = number * (1 << 64) + (1 << 64) % limit
+  prove least <= start * limit < least + limit
+  prove (start <= value) == (least <= value * limit)
+  prove (value < start + (1 << 64) / limit) == (value * limit < least + (1 << 64) / limit * limit)
 }

@@ -2,6 +2,10 @@ expect fraction(0) == 0.0
 expect fraction(1 << 63) == 0.5
 expect fraction(u64.max_value()) == 1.0 - F64.epsilon() / 2.0
 
+test "a fraction is exactly its value's top 53 bits" (value: u64) {
+  expect (fraction(value) * F64(1 << 53)).to_int() == Int(value / 2048)
+}
+
 // With a limit this large, an answer has few enough values to count them all.
 test "every answer has the same number of values" (offset: u64, pick: u64) {
   limit = (1 << 58) + Int(offset % ((1 << 63) - (1 << 58)))
