@@ -1,3 +1,5 @@
+import sim
+import tasks
 import ./statistics { fits, fits_evenly, normal_odds_above }
 
 // The plain version keeps no block, and scrambles once for every value.
@@ -355,6 +357,46 @@ test "a run fails as its first failing trial did" {
     if trial.index % 1000 == 999 { fail Refused { index: trial.index } }
     1
   }) fails Refused { index: 999 }
+}
+
+fn run_with(is_total: Bool, count: Int, first: Int) -> Int {
+  stream = Stream.new(17)
+  if is_total { return Int(stream.total(count, (edit _) => 1, first)) }
+  stream.fold(
+    count,
+    0,
+    (edit n, edit _) => { n += 1 },
+    (edit n, take later) => { n += later },
+    first,
+  )
+}
+
+fn panics(call: concurrent fn() -> Int) -> Bool {
+  sim.allow_panics(1)
+  _ = tasks.isolated(f: call) catch _ { return true }
+  false
+}
+
+test "a run that starts or ends outside the indexes panics" {
+  is_total = each(true, false)
+  (count, first) = each((-1, 0), (1, -1), (0, -1), (2, Int.max_value()), (Int.max_value(), 2))
+  expect panics(() => run_with(is_total, count, first))
+}
+
+test "a run may be empty, or end at the last index" {
+  is_total = each(true, false)
+  count = each(0, 1, 33, 5000)
+  expect run_with(is_total, count, Int.max_value() - max(count - 1, 0)) == count
+}
+
+test "a negative index panics, and so does a limit under 1" {
+  index = each(-1, Int.min_value())
+  expect panics(() => Stream.new(17).trial(index).index)
+  expect panics(() => Int.wrap(Stream.new(17).raw_at(index, 0)))
+  expect panics(() => {
+    var trial = Stream.new(17).trial(0)
+    trial.below(index + 1)
+  })
 }
 
 // Users keep seeds in place of results, so these must never change. They were worked out by a
