@@ -110,15 +110,15 @@ pub inline fn Stream.total<E>(
   // Every trial is counted once, with the amount that it has when it's run alone.
   claim if succeeds and every index in first..first + count { @amount_repeats(index, amount) } {
     @plain_total(first, first + count, amount) == result
-  }
-
-  prove every start in 0..=count {
-    every end in start..=count {
-      @lone_amounts(first, count, amount).sum(start, end)
-        == @plain_total(first + start, first + end, amount)
-    }
   } by {
-    amounts_agree(self, first, count, start, end, amount)
+    prove every start in 0..=count {
+      every end in start..=count {
+        @lone_amounts(first, count, amount).sum(start, end)
+          == @plain_total(first + start, first + end, amount)
+      }
+    } by {
+      amounts_agree(self, first, count, start, end, amount)
+    }
   }
 
   parts.total(count, (start, end) => @total_of_part(first + start, end - start, amount))
