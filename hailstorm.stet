@@ -116,8 +116,6 @@ pub inline fn Stream.total<E>(
         @lone_amounts(first, count, amount).sum(start, end)
           == @plain_total(first + start, first + end, amount)
       }
-    } by {
-      amounts_agree(self, first, count, start, end, amount)
     }
   }
 
@@ -141,6 +139,7 @@ inline fn Stream.total_of_part<E>(
       @plain_total(first, first + offset, amount) == earlier + recent
     }
 
+    // Both of each_trial's loops go through the indexes in order.
     prove trial.index == first + offset
     spec fresh = trial
     more = amount(edit trial)
@@ -199,7 +198,6 @@ inline fn Stream.tally_of_part<Tally: Owned + Copy, E>(
       identical(@plain_tally(first, first + offset, empty, add), some(tally))
     }
 
-    prove trial.index == first + offset
     spec fresh = trial
     spec before = tally
     add(edit tally, edit trial)

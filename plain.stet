@@ -60,22 +60,6 @@ spec fn Stream.lone_amounts<E>(
   parts.Amounts { items: range_list(0, count).map(offset => @lone_amount(first + offset, amount)) }
 }
 
-proof fn amounts_agree<E>(
-  stream: Stream,
-  first: Int,
-  count: Int,
-  start: Int,
-  end: Int,
-  amount: pure fn(edit Trial) -> Int fails E,
-) {
-  require 0 <= start <= end <= count
-  decreases end - start
-  claim stream.lone_amounts(first, count, amount).sum(start, end)
-    == stream.plain_total(first + start, first + end, amount)
-
-  if start < end { amounts_agree(stream, first, count, start, end - 1, amount) }
-}
-
 // What `add` makes of this tally and this trial.
 internal fn tally_after<Tally: Owned + Copy, E>(
   take tally: Tally,

@@ -145,8 +145,6 @@ fn watched_fold(
   require count >= 0, count - 1 <= Int.max_value() - first
   claim result == watch_after(index, first, first + count)
 
-  prove counts_visits(add, join)
-  prove every i in first..first + count { stream.add_repeats(i, add) }
   proof parts_count_visits(stream, count, first, index, 0, 1024, add, join)
   stream.fold(count, Watch { index, visits: 0 }, add, join, first)
 }
@@ -174,9 +172,7 @@ proof fn parts_count_visits(
   if size > 1 {
     parts_count_visits(stream, count, first, index, part, size / 2, add, join)
     parts_count_visits(stream, count, first, index, part + size / 2, size / 2, add, join)
-    prove count * part / 1024 <= count * (part + size / 2) / 1024 <= count * (part + size) / 1024
   } else {
-    prove 0 <= count * part / 1024 <= count * (part + 1) / 1024 <= count
     part_counts_visits(
       stream,
       index,

@@ -22,12 +22,11 @@ pub inline fn below(value: u64, limit: Int) -> Int? {
   low = value *% range
 
   prove Int((0 -% range) % range) == (1 << 64) % limit
-  prove Int(value) * limit == Int(value.mul_high(range)) * (1 << 64) + Int(low)
+
+  // A run is the values whose product with `limit` has this high word, and a low word that's kept.
   prove every number in 0..limit {
     (0 <= Int(value) - run_start(number, limit) < (1 << 64) / limit)
       == ((1 << 64) % limit <= Int(value) * limit - number * (1 << 64) < 1 << 64)
-  } by {
-    run_scales(Int(value), number, limit)
   }
 
   // The first test nearly always saves the division.
@@ -41,17 +40,4 @@ spec fn run_start(number: Int, limit: Int) -> Int {
   claim 0 <= result and result + (1 << 64) / limit <= 1 << 64
 
   (number * (1 << 64) + (1 << 64) % limit + limit - 1) / limit
-}
-
-// A run is the values whose product with `limit` has this high word, and a low word that's kept.
-proof fn run_scales(value: Int, number: Int, limit: Int) {
-  require 0 <= number < limit
-  claim (0 <= value - run_start(number, limit) < (1 << 64) / limit)
-    == ((1 << 64) % limit <= value * limit - number * (1 << 64) < 1 << 64)
-
-  start = run_start(number, limit)
-  least = number * (1 << 64) + (1 << 64) % limit
-  prove least <= start * limit < least + limit
-  prove (start <= value) == (least <= value * limit)
-  prove (value < start + (1 << 64) / limit) == (value * limit < least + (1 << 64) / limit * limit)
 }

@@ -64,7 +64,6 @@ pub fn WeightedTable.new(weights: [Int]) -> WeightedTable fails WeightError {
   dealt = WeightedTable { size: weights.size, shift, columns: deal(tickets, shift) }
   prove every i, share in shares { dealt.tickets_below(1 << 64, i) == share } by {
     columns_count_tickets(dealt, dealt.columns.size, i)
-    prove (1 << shift) * dealt.columns.size == 1 << 64
   }
 
   dealt
@@ -129,9 +128,7 @@ fn share_tickets(weights: [Int], total: Int) -> List<i128> {
     invariant weight_so_far == weights[..at].sum() and 0 <= weight_so_far <= total
     invariant tickets_so_far == all_tickets * weight_so_far / total
     invariant tickets.sum() == tickets_so_far and every count in tickets { count >= 0 }
-    invariant every i in 0..at { is_fair_share(tickets[i], weights[i], total) }
 
-    prove weights[..at + 1].sum() <= total
     weight_so_far += weight
     due = all_tickets * weight_so_far / total
     prove is_fair_share(due - tickets_so_far, weight, total)
@@ -163,8 +160,6 @@ fn deal(take tickets: List<i128>, shift: Shift) -> List<Column> {
     invariant every i in short { i < index and tickets[i] < capacity }
     invariant every i in ample { i < index and tickets[i] >= capacity }
     invariant every i in 0..index { short.has(i) or ample.has(i) }
-    invariant has_no_repeats(short) and has_no_repeats(ample)
-    invariant short.size + ample.size == index
 
     if count < capacity { short.push(index) } else { ample.push(index) }
   }
@@ -189,7 +184,6 @@ fn deal(take tickets: List<i128>, shift: Shift) -> List<Column> {
       i < columns.size and columns[i] == Column { cut: 0, alias: i }
     }
 
-    invariant tickets.size == shares.size and columns.size == shares.size
     invariant tickets.sum() == all_tickets
     invariant every i in short {
       i < tickets.size and 0 <= tickets[i] < capacity and tickets[i] <= shares[i]
@@ -201,7 +195,6 @@ fn deal(take tickets: List<i128>, shift: Shift) -> List<Column> {
 
     invariant every i, count in tickets { count == capacity or short.has(i) or ample.has(i) }
     invariant has_no_repeats(short) and has_no_repeats(ample)
-    invariant short.size + ample.size <= tickets.size
     invariant every i, column in columns {
       short.has(i) or column.serves_only_holders(i, shift, shares)
     }

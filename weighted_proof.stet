@@ -12,10 +12,6 @@ proof fn some_have_more(tickets: [i128], mean: Int, index: Int) {
   require tickets.sum() == mean * tickets.size, 0 <= index < tickets.size, tickets[index] < mean
   require every count in tickets { count >= 0 }
   claim any count in tickets { count > mean }
-
-  if every count in tickets { count <= mean } {
-    sum_bounds(tickets.without(index), count => count, 0, mean)
-  }
 }
 
 // Whether the column at this index gives tickets only to outcomes whose share has some.
@@ -29,9 +25,7 @@ spec fn Column.serves_only_holders(self, index: Int, shift: Shift, shares: [i128
 proof fn all_are_mean(tickets: [i128], mean: Int) {
   require tickets.sum() == mean * tickets.size,
     every count in tickets { mean <= count <= all_tickets }
-  claim every i in 0..tickets.size { tickets[i] == mean } by {
-    sum_bounds(tickets.without(i), count => count, mean, all_tickets)
-  }
+  claim every i in 0..tickets.size { tickets[i] == mean }
 }
 
 // How many of the first `count` tickets of the column at this index give the outcome.
@@ -94,7 +88,6 @@ proof fn columns_count_tickets(choices: WeightedTable, end: Int, outcome: Int) {
   claim choices.tickets_below(capacity * end, outcome)
     == tickets_in(choices.columns, end, capacity, outcome)
 
-  prove capacity * choices.columns.size == 1 << 64
   if end > 0 {
     columns_count_tickets(choices, end - 1, outcome)
     column_counts_tickets(choices, end - 1, capacity, outcome)
@@ -115,8 +108,5 @@ proof fn column_counts_tickets(choices: WeightedTable, index: Int, count: Int, o
     == choices.tickets_below(start, outcome)
       + choices.columns[index].tickets_for(index, capacity, count, outcome)
 
-  if count > 0 {
-    column_counts_tickets(choices, index, count - 1, outcome)
-    prove Int(u64(start + count - 1) >> choices.shift) == index
-  }
+  if count > 0 { column_counts_tickets(choices, index, count - 1, outcome) }
 }
