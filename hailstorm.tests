@@ -133,6 +133,49 @@ test "jumping gives the same draws as stepping, even those that reject a value" 
   expect slow_normals > 5
 }
 
+// Each position of each trial has spare values of its own, for a draw that rejects its raw value.
+fn plain_spares(seed: u64, index: TrialIndex, position: u64, attempt: u64) -> Block {
+  philox.scramble([seed, 0], [position, u64(index), attempt, 2])
+}
+
+fn plain_below(seed: u64, index: TrialIndex, position: u64, limit: Int) -> Int {
+  word = i128(1) << 64
+  var value = plain_raw(seed, [], index, position), attempt: u64 = 0
+  while i128(value) * limit % word < word % limit {
+    value = plain_spares(seed, index, position, attempt)[0]
+    attempt += 1
+  }
+
+  Int(i128(value) * limit / word)
+}
+
+// The last limit rejects a third of the values, which is as many as any does.
+test "whole numbers agree with the plain version" (seed: u64, index: TrialIndex, start: u64) {
+  for limit in [1, 1000, Int.max_value(), Int((i128(1) << 64) / 3) + 1] {
+    var trial = Stream.new(seed).trial(index)
+    trial.jump_to(start)
+    for step in 0..40 {
+      expect trial.below(limit) == plain_below(seed, index, start +% u64(step), limit)
+    }
+  }
+}
+
+test "a normal draw's spare values are those of its own trial and position" {
+  index = each(0, 1 << 32, Int.max_value())
+  start = each(u64(0), 1 << 32, u64.max_value() - 2000)
+  var trial = Stream.new(18).trial(index), slow_normals = 0
+  trial.jump_to(start)
+  for step in 0..4000 {
+    position = start +% u64(step)
+    value = plain_raw(18, [], index, position)
+    expect trial.normal()
+      == ziggurat.normal(value, attempt => plain_spares(18, index, position, attempt))
+    if ziggurat.quick_normal(value) is none { slow_normals += 1 }
+  }
+
+  expect slow_normals > 5
+}
+
 type Neighbor = seed | child | parent | trial | position
 
 test "a draw says nothing about its neighbor's" {

@@ -64,3 +64,5 @@ test "weights that give no odds are refused" {
 }
 
 expect "{WeightError.negative(2)}" == "the weight at index 2 is negative"
+expect "{WeightError.no_weight}" == "no weight is above zero"
+expect "{WeightError.total_too_large}" == "the weights add up to more than 2^63 - 1"

@@ -62,3 +62,15 @@ test "each tail has the normal curve's shape" {
 
   expect fits(counts, odds)
 }
+
+// A seed's recorded draws are too few to pin down what follows a rejected point in the tail. This
+// was recorded from this package.
+test "draws from the tail are the same to the last bit" {
+  var checksum: u64 = 0
+  for sample in 0..2000 {
+    x = normal(value_at(0, 0.99), attempt => spares_for(sample, attempt))
+    checksum = checksum *% 31 +% x.bits()
+  }
+
+  expect checksum == 12613754513411365605
+}
