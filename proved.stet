@@ -48,6 +48,37 @@ pub proof fn a_storm_repeats(stream: Stream, index: TrialIndex) {
   }
 }
 
+fn add_storm(edit sum: u64, edit trial: Trial) { sum +%= u64.wrap(storm(edit trial)) }
+
+// The same goes for the condition in `fold`'s claim.
+pub proof fn adding_a_storm_repeats(stream: Stream, index: TrialIndex) {
+  claim if every sum: u64 {
+    tally_after(sum, stream.trial(index), add_storm) returns some(_)
+  } {
+    stream.add_repeats(index, add_storm)
+  }
+}
+
+// A generic function is only proved for what it's given, so this gives `fold` any closures at all.
+pub fn fold_of_floats<E>(
+  stream: Stream,
+  count: Int,
+  empty: F64,
+  add: pure fn(edit F64, edit Trial) fails E,
+  join: pure fn(edit F64, take F64),
+  first: TrialIndex,
+) -> F64 fails E {
+  require count >= 0, count - 1 <= Int.max_value() - first
+  claim if succeeds and every index in first..first + count { stream.add_repeats(index, add) } {
+    identical(
+      parts.joined(stream.plain_parts(first, count, empty, add), 0, 1024, join),
+      some(result),
+    )
+  }
+
+  stream.fold(count, empty, add, join, first)
+}
+
 // Two batches are cut differently from the whole run, and still add up to its total.
 pub fn batches_add_up<E>(
   stream: Stream,
