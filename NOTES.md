@@ -18,8 +18,9 @@
 
 ## Other rules
 - A trial's positions form a cycle: position 0 follows 2^64 - 1.
-- A fold always has the same 1,024 parts, joined in pairs and then pairs of pairs. So even a tally of
-  floats is the same on any number of cores, and after an update.
+- A fold always has the same 1,024 parts, joined in pairs and then pairs of pairs. Part p starts
+  after count * p / 1,024 trials, rounded down. So even a tally of floats is the same on any number
+  of cores, and after an update.
 - A run that fails does so with the failure of its lowest trial, on any number of cores.
 - A negative count or index, a run that would pass index 2^63 - 1, and `below` with a limit under 1
   are the caller's mistakes, and panic.

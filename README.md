@@ -82,27 +82,56 @@ when it's busy. The peak memory is about 125 MB.
 - A trial takes about 350 bytes. To keep many, keep their indexes and positions.
 
 ## What's proved
-- Jumping to a position gives the same raw value as stepping there. That value depends only on the
-  stream, the trial's index and the position, whatever was drawn before. It's the same whether it's
-  made in advance for a run, in vectors or by itself.
+**Draws**
+- Every draw depends only on the stream, the trial's index and the position, and on its limit or
+  table. So it's the same after a jump as after stepping, whatever was drawn before, and whether its
+  value is made in advance for a run, in vectors or by itself.
 - Every draw moves on by exactly one position, and stays in its stream and trial.
-- `uniform` and `below` stay in their ranges.
-- A weighted choice is always an index into the weights, and never one whose weight is 0. A table is
-  refused only for the reasons above.
+- `uniform` and `below` stay in their ranges. Of the raw values that `below` keeps, each answer has
+  the same number. That it retries with fresh ones is only tested.
+
+**Runs**
+- A total is the sum of its trials' amounts, each counted once, and each what that trial gives when
+  it's run alone. So two batches add up to the whole run.
+- A fold visits each trial of its range once, and no other. Its tally is, bit for bit, that of 1,024
+  parts that each add their trials in order, joined in pairs and then pairs of pairs. That's proved
+  for tallies of floats and the other types that this project folds. The code is the same for any
+  type.
+
+**Tables**
+- Each outcome gets its exact share of the 2^64 raw values, rounded up or down. A choice is always an
+  index into the weights, and never one whose weight is 0.
+- Preparing a table always ends and never panics, if there's enough memory. It's refused only for the
+  reasons above.
 
 The compiler also checks that no draw allocates in native code, and that the closures given to `total`
 and `fold` change nothing but their own trial and tally.
 
+### Where the proofs stop
+- The claims about runs are for any closure that can't tell a run's trial from a lone one. Yours
+  can't, since the two differ only in private fields that no draw depends on. That last step is proved
+  just for a sample closure that makes every kind of draw, and supposes that its lone trial ends.
+  plain.stet has the exact condition.
+- They assume that Stet's `parallel` gives a plain loop's result. That's why the number of cores
+  doesn't matter.
+- They're about runs that succeed. Nothing is proved about which failure a run reports, or that it
+  doesn't panic.
+- `below` and `normal` retry until they accept a value, which isn't proved to happen.
+- No proof says that the numbers look random, or which numbers a seed gives.
+
 ## What's only tested
-- Totals match a plain loop however they're split into batches, and the demo's report is the same when
-  it's allowed 1, 2, 3, 4, 7 or 16 cores. The benchmark's answers are those of the untuned package.
-- A run visits each of its trials once, and a fold cuts and joins its parts as it always has.
-- Philox gives its published answers, and a seed gives the numbers that were recorded for it.
-- A jump gives the same `normal` and `below` draws as stepping does.
-- Preparing a table from valid weights never panics, and gives each outcome its share of the 2^64 raw
-  values, to within one.
+- The demo's report, a tally of floats and a failing run's failure are the same on real threads, with
+  1, 2, 3, 4, 7 or 16 cores allowed. The floats and the benchmark's answers are those of the untuned
+  package.
+- A run that fails reports its lowest failing trial. One that's empty, ends at the last index or adds
+  up to more than an Int holds doesn't panic.
+- Philox gives its published answers, and a seed gives the numbers that were recorded for it. Children,
+  raw values and the spare values for retries match a plain version, at large indexes and positions
+  too.
+- `uniform` is exactly its raw value's top 53 bits.
 - Uniform, normal and weighted draws pass chi-squared tests of 200 million trials each. Smaller ones
   cover `below`, and look for links between neighboring seeds, streams, trials and positions. A child's
   key has 128 random bits, so two streams could match by chance, at odds of about 2^-128 a pair.
 
-The ranges of indexes, counts and limits are checked at run time.
+The ranges of indexes, counts and limits are checked at run time, and so is overflow in a total. The
+times and the memory were measured by hand, and no test would notice if they got worse.
