@@ -189,8 +189,10 @@ inline fn multiply(x: u64, m: u64) -> (u64, u64) {
   spec exact = other + Int(cross) + Int(low) / half
   prove Int(x) * Int(m) == top * word + (other + Int(cross)) * half + Int(low)
   prove (middle < cross) == (exact >= word)
+
+  // The columns give the product's two words, of which this is the high one.
   prove Int(x) * Int(m) / word == top + exact / half
-  prove Int(x) * Int(m) % word == exact % half * half + Int(low) % half
+  prove Int(x) * Int(m) % word == exact % half * half + Int(low) % half  // The low one.
   prove Int((middle <<% 32) | (low & low_half)) == Int(middle <<% 32) + Int(low & low_half) by bits
 
   // `middle` can need 65 bits, and the one that it drops is carried into the high word.

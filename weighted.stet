@@ -131,6 +131,8 @@ fn share_tickets(weights: [Int], total: Int) -> List<i128> {
 
     weight_so_far += weight
     due = all_tickets * weight_so_far / total
+
+    // Both ends of the share are rounded down, so their difference is off by less than one.
     prove is_fair_share(due - tickets_so_far, weight, total)
     tickets.push(due - tickets_so_far)
     tickets_so_far = due
