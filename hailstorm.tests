@@ -376,6 +376,20 @@ fn spell_trial(edit text: Text, edit trial: Trial) { text.add(" {trial.index % 1
 
 fn spell_join(edit text: Text, take later: Text) { text = "({text} {later})" }
 
+// An array is stored inline, so each copy of this tally takes 3.2 MB wherever it's kept.
+test "a tally may be a large array" {
+  counts = Stream.new(19).fold(
+    5000,
+    [0; 400_000],
+    (edit bins, edit trial) => { bins[trial.index % 2] += 1 },
+    (edit bins, take later) => {
+      for bin in 0..2 { bins[bin] += later[bin] }
+    },
+  )
+
+  expect counts[0] == 2500 and counts[1] == 2500
+}
+
 test "a total can pass the range of an Int" {
   amount = each(Int.max_value(), Int.min_value())
   expect Stream.new(8).total(5000, (edit _) => amount) == i128(amount) * 5000
