@@ -32,34 +32,38 @@ pub inline fn fold<Tally: Owned + Copy, E>(
     }
   }
 
-  fold_range(0, parts_per_fold, count, tally_of, join)
+  whole = fold_range(0, parts_per_fold, count, tally_of, join)
+  take whole.value
 }
 
 // Two halves are joined as soon as both are done, so a core holds about ten tallies at most.
+//
+// A tally may be a large array, and a copy in each frame of this recursion would overflow the
+// stack. So tallies wait in boxes, and are made and joined by helpers that mustn't be `inline`.
 fn fold_range<Tally: Owned + Copy, E>(
   first_part: Int,
   parts: Int,
   count: Int,
   tally_of: pure fn(Int, Int) -> Tally fails E,
   join: pure fn(edit Tally, take Tally),
-) -> Tally fails E {
+) -> Box<Tally> fails E {
   decreases parts
   claim if succeeds and 0 <= first_part < first_part + parts <= 1024 {
     every tallies: List<Tally?> {
       if are_made_by(tallies, count, tally_of) {
-        identical(joined(tallies, first_part, parts, join), some(result))
+        identical(joined(tallies, first_part, parts, join), some(result.value))
       }
     }
   }
 
   start = trials_before(first_part, count)
   end = trials_before(first_part + parts, count)
-  if parts <= 1 { return tally_of(start, end) }
+  if parts <= 1 { return boxed_tally(start, end, tally_of) }
 
   half = parts / 2
   if parts <= few_parts and end - start <= few_trials {
     var tally = fold_range(first_part, half, count, tally_of, join)
-    join(edit tally, fold_range(first_part + half, half, count, tally_of, join))
+    join_boxes(edit tally, fold_range(first_part + half, half, count, tally_of, join), join)
     return tally
   }
 
@@ -69,8 +73,24 @@ fn fold_range<Tally: Owned + Copy, E>(
   )
 
   var tally = early
-  join(edit tally, later)
+  join_boxes(edit tally, later, join)
   tally
+}
+
+fn boxed_tally<Tally: Owned + Copy, E>(
+  start: Int,
+  end: Int,
+  tally_of: pure fn(Int, Int) -> Tally fails E,
+) -> Box<Tally> fails E {
+  Box.of(tally_of(start, end))
+}
+
+fn join_boxes<Tally: Owned + Copy>(
+  edit tally: Box<Tally>,
+  take later: Box<Tally>,
+  join: pure fn(edit Tally, take Tally),
+) {
+  join(edit tally.value, take later.value)
 }
 
 fn trials_before(part: Int, count: Int) -> Int { Int(i128(count) * part / parts_per_fold) }
