@@ -40,6 +40,16 @@ pub fn WeightedTable.new(weights: [Int]) -> WeightedTable fails WeightError {
   claim never panics
   claim terminates
 
+  // A refusal gives a true reason.
+  claim if fails :negative(index) { 0 <= index < weights.size and weights[index] < 0 }
+  claim if fails :no_weight {
+    every weight in weights { weight == 0 }
+  }
+
+  claim if fails :total_too_large {
+    any last in 0..weights.size { weights[..last + 1].sum() > Int.max_value() }
+  }
+
   // Each index has its exact share of the raw values, rounded up or down.
   claim if succeeds {
     every i, weight in weights {
@@ -100,6 +110,14 @@ internal inline fn WeightedTable.prefetch(self, ticket: u64) {
 fn total_weight(weights: [Int]) -> Int fails WeightError {
   claim fails == (weights.any(weight => weight < 0) or not (0 < weights.sum() <= Int.max_value()))
   claim if succeeds { result == weights.sum() }
+  claim if fails :negative(index) { 0 <= index < weights.size and weights[index] < 0 }
+  claim if fails :no_weight {
+    every weight in weights { weight == 0 }
+  }
+
+  claim if fails :total_too_large {
+    any last in 0..weights.size { weights[..last + 1].sum() > Int.max_value() }
+  }
 
   var total = 0
   for index, weight in weights {

@@ -63,6 +63,13 @@ test "weights that give no odds are refused" {
   expect WeightedTable.new([Int.max_value(), 1]) fails :total_too_large
 }
 
+test "a refusal names the first problem in the list" {
+  expect WeightedTable.new([-1, 5]) fails :negative(0)
+  expect WeightedTable.new([3, 0, 2, -4, -1]) fails :negative(3)
+  expect WeightedTable.new([Int.max_value(), -1, 2]) fails :negative(1)
+  expect WeightedTable.new([Int.max_value(), 1, -1]) fails :total_too_large
+}
+
 expect "{WeightError.negative(2)}" == "the weight at index 2 is negative"
 expect "{WeightError.no_weight}" == "no weight is above zero"
 expect "{WeightError.total_too_large}" == "the weights add up to more than 2^63 - 1"
