@@ -416,6 +416,54 @@ test "a run fails as its first failing trial did" {
   }) fails Refused { index: 999 }
 }
 
+fn refuse_any_of(indexes: [Int], trial: Trial) -> Int {
+  if indexes.has(trial.index) { fail Refused { index: trial.index } }
+  1
+}
+
+fn expect_both_fail_at(
+  lowest: Int,
+  count: Int,
+  first: TrialIndex,
+  amount: pure fn(edit Trial) -> Int fails Refused,
+) {
+  stream = Stream.new(20)
+  expect stream.total(count, amount, first) fails Refused { index: lowest }
+  expect stream.fold(
+    count,
+    0,
+    (edit sum, edit trial) => { sum += amount(edit trial) },
+    (edit sum, take later) => { sum += later },
+    first,
+  ) fails Refused { index: lowest }
+}
+
+// Each failing trial is followed by another, so some pairs share a group, a part or a join.
+test "a run fails as its lowest failing trial did, wherever the others are" (
+  size: u16,
+  first: u32,
+  pairs: List<(u16, u8)>,
+) {
+  count = Int(size) + 1
+  var failing: List<Int> = [first + count - 1]
+  for (offset, gap) in pairs {
+    failing.extend([first + offset % count, first + offset % count + gap])
+  }
+
+  lowest = failing.min() else panic("the last trial fails")
+  expect_both_fail_at(lowest, count, first, (edit trial) => refuse_any_of(failing, trial))
+}
+
+// Every part stops at its first failure, so this reaches the arithmetic of a run that's too long to
+// finish.
+test "the longest runs fail, and don't overflow" {
+  first = each(0, 1)
+  expect_both_fail_at(first + 100, Int.max_value(), first, (edit trial) => {
+    if trial.index >= first + 100 { fail Refused { index: trial.index } }
+    1
+  })
+}
+
 fn run_with(is_total: Bool, count: Int, first: Int) -> Int {
   stream = Stream.new(17)
   if is_total { return Int(stream.total(count, (edit _) => 1, first)) }
