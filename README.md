@@ -79,6 +79,8 @@ when it's busy. The peak memory is about 125 MB.
 - A run makes its trials' first values 32 trials at a time, in vectors if the processor has AVX-512.
   Your `stet build` always uses the vectors, so on other processors only a release has its full speed.
 - A fold copies and joins its tally 1,024 times, and each core holds about ten copies at most.
+  Those wait on the heap, so a tally may be a large array.
+- A failure stops only its own part of a run. The rest still run, and a panic there stops the program.
 - A trial takes about 350 bytes. To keep many, keep their indexes and positions.
 
 ## What's proved
@@ -102,7 +104,7 @@ when it's busy. The peak memory is about 125 MB.
 - Each outcome gets its exact share of the 2^64 raw values, rounded up or down. A choice is always an
   index into the weights, and never one whose weight is 0.
 - Preparing a table always ends and never panics, if there's enough memory. It's refused only for the
-  reasons above.
+  reasons above, and the reason that it gives is true.
 
 The compiler also checks that no draw allocates in native code, and that the closures given to `total`
 and `fold` change nothing but their own trial and tally.
@@ -123,6 +125,7 @@ and `fold` change nothing but their own trial and tally.
 - The demo's report, a tally of floats and a failing run's failure are the same on real threads, with
   1, 2, 3, 4, 7 or 16 cores allowed. The floats and the benchmark's answers are those of the untuned
   package.
+- A fold has enough stack for an 8 MiB array or record as its tally.
 - A run that fails reports its lowest failing trial. One that's empty, ends at the last index or adds
   up to more than an Int holds doesn't panic.
 - Philox gives its published answers, and a seed gives the numbers that were recorded for it. Children,
@@ -134,4 +137,5 @@ and `fold` change nothing but their own trial and tally.
   key has 128 random bits, so two streams could match by chance, at odds of about 2^-128 a pair.
 
 The ranges of indexes, counts and limits are checked at run time, and so is overflow in a total. The
-times and the memory were measured by hand, and no test would notice if they got worse.
+times and the memory were measured by hand, and no test would notice if they got worse, or if a run
+stopped using several cores.

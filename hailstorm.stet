@@ -159,7 +159,8 @@ inline fn Stream.total_of_part<E>(
 // `empty` and calls `add` for its trials in order, and then `join` merges the parts in order. So
 // joining `empty` to a tally should change nothing, or it's counted once for every part.
 //
-// If calls fail, the run fails as the trial with the lowest index did.
+// If calls fail, the run fails as the trial with the lowest index did. A failure stops only its own
+// part, and the others still run.
 pub inline fn Stream.fold<Tally: Owned + Copy, E>(
   self,
   count: Int,
