@@ -1,12 +1,7 @@
 # Notes
 
 ## Open questions
-- SPEC.md speaks of "a position in a stream", and also of a trial's index. Here a stream has
-  numbered trials, and each trial has numbered positions, so a position in a stream is that pair.
-  Both can be jumped to. This way, a storm that takes one more draw doesn't move any other storm's.
-- Should a failure stop a run early? Today it stops only its own part, so a billion storms whose
-  first one fails take as long as if none had. Stopping the others would need a flag that the threads
-  share, which SPEC.md forbids, or running in waves, with cores left idle at the end of each.
+None.
 
 ## Rules that must always hold
 1. A trial's numbers depend only on the seed, its stream and its index. Nothing that I drew earlier,
@@ -18,14 +13,27 @@
 6. A draw allocates nothing, and threads share nothing that changes, so a billion simple storms take
    seconds.
 7. A seed gives me the same numbers after I update the package.
+8. A summary's whole numbers are exactly those that I'd get by running each trial alone and sorting,
+   never estimates.
+9. My whole summary is the same, bit for bit, on any number of cores.
+10. For the same periods and number of worst trials, a summary's memory has a bound, whatever the
+    count and the amounts.
 
 ## Other rules
+- A position in a stream is a trial's index and a position in that trial.
 - A trial's positions form a cycle: position 0 follows 2^64 - 1.
 - A fold always has the same 1,024 parts, joined in pairs and then pairs of pairs. Part p starts
   after count * p / 1,024 trials, rounded down. So even a tally of floats is the same on any number
   of cores, and after an update.
-- A run that fails does so with the failure of its lowest trial, on any number of cores. Its
-  other parts still run, so if a later trial panics or never ends, the run may too.
+- A run that fails does so with the failure of its lowest trial, on any number of cores. It
+  needn't stop early, so if a later trial panics or never ends, the run may too.
 - A refused table reports the first problem in the order of its weights.
 - A negative count or index, a run that would pass index 2^63 - 1, and `below` with a limit under 1
   are the caller's mistakes, and panic.
+- So are an empty summary, a period under 1 or over the count, and a negative number of worst trials.
+- A summary's means and standard error are within one part in 10^12 of the true values, even for huge
+  amounts that are nearly equal. Equal amounts have a standard error of exactly 0.
+- On four cores, a summary of a billion of the demo's storms, with four periods and the 100 worst,
+  takes at most six times as long as their total, and under 256 MB.
+- The demo's `--tail` rounds money down to cents. It leaves out the standard error of one storm, and
+  any period that's longer than the run.
