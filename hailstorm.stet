@@ -12,11 +12,13 @@ part plain
 import ./forecast { Forecast, most_blocks }
 import ./parts
 import ./philox { Block, Group, Key, group_size }
+import ./summary
 import ./uniform
 import ./weighted
 import ./ziggurat
 
 pub type TrialIndex = Int where it >= 0
+pub type Summary = summary.Summary
 pub type WeightedTable = weighted.WeightedTable
 pub type WeightError = weighted.WeightError
 
@@ -206,6 +208,29 @@ inline fn Stream.tally_of_part<Tally: Owned + Copy, E>(
   })
 
   tally
+}
+
+// Like `total`, and also says how far the mean can be trusted.
+pub inline fn Stream.summarize<E>(
+  self,
+  count: Int,
+  amount: pure fn(edit Trial) -> Int fails E,
+  first: TrialIndex = 0,
+) -> Summary fails E {
+  require count > 0, count - 1 <= Int.max_value() - first
+
+  summary.of(count, (start, end) => @amounts_of_part(first + start, end - start, amount))
+}
+
+inline fn Stream.amounts_of_part<E>(
+  self,
+  first: TrialIndex,
+  count: Int,
+  amount: pure fn(edit Trial) -> Int fails E,
+) -> List<Int> fails E {
+  var amounts = List.filled(count, 0)
+  @each_trial(first, count, (offset, edit trial) => { amounts[offset] = amount(edit trial) })
+  amounts
 }
 
 // A block is a long chain of multiplications, so a group's blocks are made side by side, before any

@@ -109,7 +109,7 @@ pub inline fn total<E>(count: Int, sum_of: pure fn(Int, Int) -> i128 fails E) ->
 
   if count == 0 { return 0 }
 
-  size = count.ceil_div((count / small_part).clamp(fewest_parts, parts_per_fold))
+  size = part_size(count)
   sums = parallel.filled_by(count.ceil_div(size), part => {
     start = part * size
     sum_of(start, start + min(size, count - start))
@@ -142,4 +142,19 @@ pub inline fn total<E>(count: Int, sum_of: pure fn(Int, Int) -> i128 fails E) ->
   }
 
   all
+}
+
+fn part_size(count: Int) -> Int {
+  count.ceil_div((count / small_part).clamp(fewest_parts, parts_per_fold))
+}
+
+// Cuts `0..count` as a total does, and returns each part's answer, in order.
+pub inline fn map<T, E>(count: Int, answer_of: pure fn(Int, Int) -> T fails E) -> List<T> fails E {
+  require count > 0
+
+  size = part_size(count)
+  parallel.filled_by(count.ceil_div(size), part => {
+    start = part * size
+    answer_of(start, start + min(size, count - start))
+  })
 }
