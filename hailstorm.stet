@@ -19,6 +19,7 @@ import ./ziggurat
 
 pub type TrialIndex = Int where it >= 0
 pub type Summary = summary.Summary
+pub type Tail = summary.Tail
 pub type WeightedTable = weighted.WeightedTable
 pub type WeightError = weighted.WeightError
 
@@ -210,16 +211,20 @@ inline fn Stream.tally_of_part<Tally: Owned + Copy, E>(
   tally
 }
 
-// Like `total`, and also says how far the mean can be trusted.
+// Like `total`, and also gives the mean's standard error and the tail for each return period. In
+// the ranking, larger amounts come first, and of equal amounts the one with the lower index.
 pub inline fn Stream.summarize<E>(
   self,
   count: Int,
   amount: pure fn(edit Trial) -> Int fails E,
+  periods: [Int],
   first: TrialIndex = 0,
 ) -> Summary fails E {
   require count > 0, count - 1 <= Int.max_value() - first
+  require every period in periods { 1 <= period <= count }
 
-  summary.of(count, (start, end) => @amounts_of_part(first + start, end - start, amount))
+  request = summary.Request { first, count, periods }
+  request.answer((start, end) => @amounts_of_part(first + start, end - start, amount))
 }
 
 inline fn Stream.amounts_of_part<E>(

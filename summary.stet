@@ -1,5 +1,7 @@
-// Summarizes a run's amounts, without keeping them all.
-import ./census
+// Summarizes a run's amounts.
+import ./census { Census }
+import ./parts
+import ./ranking { Place }
 import ./squares { Squares }
 
 pub data Summary {
@@ -7,22 +9,74 @@ pub data Summary {
   total: i128,
   mean: F64,
   standard_error: F64?,  // of the mean, which a run of one trial doesn't have
+  tails: List<Tail>,     // one for each period, in the order that they were given
 }
 
-// `amounts_in(start, end)` runs that range of the trials, which are numbered from 0 here.
-pub fn of<E>(count: Int, amounts_in: pure fn(Int, Int) -> List<Int> fails E) -> Summary fails E {
-  require count > 0
+// The first count / period trials of the ranking, rounded up.
+pub data Tail {
+  period: Int,
+  size: Int,
+  total: i128,
+  mean: F64,
+  loss: Int,   // the last trial's amount, which is the 1-in-period loss
+  index: Int,  // the last trial's index in its stream
+}
 
+pub data Request { first: Int, count: Int, periods: List<Int> }
+
+// `amounts_in(start, end)` runs that range of the trials, counting from the run's first.
+pub fn Request.answer<E>(self, amounts_in: pure fn(Int, Int) -> List<Int> fails E) -> Summary
+    fails E {
+  ranks = @ranks()
+  kept = parts.map(@count, amounts_in).flatten()
+  @settle(ranks, losses_by_sorting(kept, ranks), (start, end) => copy kept[start..end])
+}
+
+// The ranks at which the tails end, without repeats.
+fn Request.ranks(self) -> List<Int> {
+  var ranks = @periods.map(period => @count.ceil_div(period)).sorted()
+  ranks.dedup()
+  ranks
+}
+
+fn losses_by_sorting(take amounts: List<Int>, ranks: [Int]) -> List<Int> {
+  amounts.sort_by_int(amount => amount)
+  ranks.map(rank => amounts[amounts.size - rank])
+}
+
+// Works out the rest of the summary, given the amount at each rank.
+fn Request.settle<E>(
+  self,
+  ranks: [Int],
+  losses: [Int],
+  amounts_in: pure fn(Int, Int) -> List<Int> fails E,
+) -> Summary fails E {
+  counted = Census.of(@count, losses, amounts_in)
   var total = i128(0), squares = Squares.zero()
-  for part in census.of(count, amounts_in) {
+  for part in counted.parts {
     total += part.total
     squares.add(part.squares)
   }
 
+  places = Map.of(ranking.places(counted, ranks, losses, amounts_in), place => (place.rank, place))
   Summary {
-    count,
+    count: @count,
     total,
-    mean: F64(total) / F64(count),
-    standard_error: squares.standard_error(count, total),
+    mean: F64(total) / F64(@count),
+    standard_error: squares.standard_error(@count, total),
+    tails: @periods.map(period => @tail(period, places)),
+  }
+}
+
+fn Request.tail(self, period: Int, places: Map<Int, Place>) -> Tail {
+  size = @count.ceil_div(period)
+  last = places.get(size) else panic("every rank was found")
+  Tail {
+    period,
+    size,
+    total: last.total,
+    mean: F64(last.total) / F64(size),
+    loss: last.amount,
+    index: @first + last.offset,
   }
 }

@@ -1,7 +1,16 @@
-import ./hailstorm { Stream }
+import sim
+import tasks
+import ./hailstorm { Stream, Trial }
 
-fn summary_of(amounts: [Int]) -> Summary {
-  Stream.new(1).summarize(amounts.size, (edit trial) => amounts[trial.index])
+fn summary_of(amounts: [Int], periods: [Int]) -> Summary {
+  Stream.new(1).summarize(amounts.size, (edit trial) => amounts[trial.index], periods)
+}
+
+// A tail as the ticket writes it: period, size, loss, index and total.
+type Row = (Int, Int, Int, Int, i128)
+
+fn rows(found: Summary) -> List<Row> {
+  found.tails.map(tail => (tail.period, tail.size, tail.loss, tail.index, tail.total))
 }
 
 // The ticket's standard errors are rounded to 12 digits.
@@ -12,44 +21,87 @@ fn has_error(found: Summary, rounded: F64) -> Bool {
 const ten_amounts = [0, 700, 0, 300, 700, 0, -50, 300, 0, 1000]
 
 test "ten amounts with ties" {
-  found = summary_of(ten_amounts)
+  found = summary_of(ten_amounts, [10, 4, 2, 1, 4])
   expect found.count == 10 and found.total == 2950 and found.mean == 295.0
   expect has_error(found, 119.826263120)
+  expect rows(found) == [
+    (10, 1, 1000, 9, 1000),
+    (4, 3, 700, 4, 2400),
+    (2, 5, 300, 7, 3000),
+    (1, 10, -50, 6, 2950),
+    (4, 3, 700, 4, 2400),
+  ]
+
+  expect found.tails.map(tail => tail.mean) == [1000.0, 800.0, 600.0, 295.0, 800.0]
+}
+
+test "a tail may end among tied trials" {
+  found = summary_of(ten_amounts, [5, 3])
+  expect rows(found) == [(5, 2, 700, 1, 1700), (3, 4, 300, 3, 2700)]
 }
 
 test "huge amounts that are nearly equal" {
-  found = summary_of(List.filled_by(4, i => Int.max_value() - i))
+  found = summary_of(List.filled_by(4, i => Int.max_value() - i), [2])
   expect found.total == 36_893_488_147_419_103_222
   expect has_error(found, 0.645497224368)
+  expect rows(found) == [(2, 2, Int.max_value() - 1, 1, 18_446_744_073_709_551_613)]
 }
 
 test "the least amount and the greatest" {
-  found = summary_of([Int.min_value(), Int.max_value()])
+  found = summary_of([Int.min_value(), Int.max_value()], [1])
   expect found.total == -1 and found.mean == -0.5
+  expect rows(found) == [(1, 2, Int.min_value(), 0, -1)]
 }
 
 test "drawn amounts, from a large first index" {
   stream = Stream.new(2027).child(4)
-  found = stream.summarize(100_003, (edit trial) => trial.below(1000), 5_000_000_000)
+  found = stream.summarize(100_003, (edit trial) => trial.below(1000), [200, 7], 5_000_000_000)
   expect found.total == 49_970_361
   expect has_error(found, 0.909504167502)
+  expect rows(found)
+    == [(200, 501, 995, 5_000_086_552, 499_522), (7, 14_287, 855, 5_000_070_167, 13_248_070)]
 }
 
 test "a million equal amounts" {
-  found = Stream.new(1).summarize(1_000_000, (edit _) => 7, 50)
+  found = Stream.new(1).summarize(1_000_000, (edit _) => 7, [200], 50)
   expect found.standard_error == 0.0
+  expect rows(found) == [(200, 5000, 7, 5049, 35_000)]
 }
 
 test "one trial" {
-  found = Stream.new(1).summarize(1, (edit _) => 7, 50)
+  found = Stream.new(1).summarize(1, (edit _) => 7, [1], 50)
   expect found.total == 7 and found.standard_error is none
+  expect rows(found) == [(1, 1, 7, 50, 7)]
 }
 
 data Refused { index: Int }
 
 test "a summary fails as its lowest failing trial did" {
-  expect Stream.new(1).summarize(1_000_000, (edit trial) => {
-    if trial.index == 400_000 or trial.index == 900_000 { fail Refused { index: trial.index } }
-    1
-  }) fails Refused { index: 400_000 }
+  expect Stream.new(1)
+    .summarize(
+      1_000_000,
+      (edit trial) => {
+        if trial.index == 400_000 or trial.index == 900_000 { fail Refused { index: trial.index } }
+        1
+      },
+      [200],
+    ) fails Refused { index: 400_000 }
+}
+
+fn panics(count: Int, periods: List<Int>, first: Int) -> Bool {
+  sim.allow_panics(1)
+  _ = tasks.isolated(
+    f: () => Stream.new(1).summarize(count, (edit _) => 1, periods, first).count
+  ) catch _ {
+    return true
+  }
+
+  false
+}
+
+test "a period under 1 or over the count panics" { expect panics(10, [1, each(-1, 0, 11)], 0) }
+
+test "so does a run that's empty, or starts or ends outside the indexes" {
+  (count, first) = each((0, 0), (-1, 0), (1, -1), (2, Int.max_value()))
+  expect panics(count, [], first)
 }
