@@ -20,6 +20,7 @@ import ./ziggurat
 pub type TrialIndex = Int where it >= 0
 pub type Summary = summary.Summary
 pub type Tail = summary.Tail
+pub type WorstTrial = summary.WorstTrial
 pub type WeightedTable = weighted.WeightedTable
 pub type WeightError = weighted.WeightError
 
@@ -211,19 +212,22 @@ inline fn Stream.tally_of_part<Tally: Owned + Copy, E>(
   tally
 }
 
-// Like `total`, and also gives the mean's standard error and the tail for each return period. In
-// the ranking, larger amounts come first, and of equal amounts the one with the lower index.
+// Like `total`, and also gives the mean's standard error, the tail for each return period, and up
+// to `worst` of the worst trials. In the ranking, larger amounts come first, and of equal amounts
+// the one with the lower index.
 pub inline fn Stream.summarize<E>(
   self,
   count: Int,
   amount: pure fn(edit Trial) -> Int fails E,
   periods: [Int],
+  worst: Int,
   first: TrialIndex = 0,
 ) -> Summary fails E {
   require count > 0, count - 1 <= Int.max_value() - first
   require every period in periods { 1 <= period <= count }
+  require worst >= 0
 
-  request = summary.Request { first, count, periods }
+  request = summary.Request { first, count, periods, worst: min(worst, count) }
   request.answer((start, end) => @amounts_of_part(first + start, end - start, amount))
 }
 

@@ -80,3 +80,43 @@ fn Target.look_in(edit self, start: Int, batch: [Int]) -> Place? {
 
   none
 }
+
+// Returns the ranking up to and including `last`, as each trial's offset and amount.
+pub fn up_to<E>(
+  counted: Census,
+  last: Place,
+  amounts_in: pure fn(Int, Int) -> List<Int> fails E,
+) -> List<(Int, Int)> fails E {
+  level = counted.level_of(last.amount)
+  found = parallel.map(counted.parts, part => {
+    // Most parts have none of the few worst trials, and needn't run again.
+    counts = part.levels[level]
+    has_some = counts.above > 0 or (counts.ties > 0 and part.start <= last.offset)
+    if has_some { up_to_in(part, last, amounts_in) } else { [] }
+  })
+
+  // The sort is stable, so ties stay in the order of their offsets. Negating could overflow.
+  var trials = found.flatten()
+  trials.sort_by_int(((_, amount)) => ~amount)
+  trials
+}
+
+fn up_to_in<E>(
+  part: Part,
+  last: Place,
+  amounts_in: pure fn(Int, Int) -> List<Int> fails E,
+) -> List<(Int, Int)> fails E {
+  var found = List<(Int, Int)>(), at = part.start
+  while at < part.end {
+    next = at + min(batch_size, part.end - at)
+    for k, amount in amounts_in(at, next) {
+      if amount > last.amount or (amount == last.amount and at + k <= last.offset) {
+        found.push((at + k, amount))
+      }
+    }
+
+    at = next
+  }
+
+  found
+}

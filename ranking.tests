@@ -42,7 +42,7 @@ fn plain_error(trials: [(Int, Int)]) -> F64 {
   (squares / (count - 1.0)).sqrt() / count.sqrt()
 }
 
-fn expect_plain(found: Summary, trials: [(Int, Int)], periods: [Int]) {
+fn expect_plain(found: Summary, trials: [(Int, Int)], periods: [Int], worst: Int) {
   expect found.count == trials.size and found.total == total_of(trials)
   expect is_close(found.mean * F64(trials.size), F64(found.total))
   expect (found.standard_error is none) == (trials.size == 1)
@@ -55,12 +55,15 @@ fn expect_plain(found: Summary, trials: [(Int, Int)], periods: [Int]) {
     expect tail.total == total_of(trials[..tail.size])
     expect is_close(tail.mean * F64(tail.size), F64(tail.total))
   }
+
+  expect found.worst.map(trial => (trial.index, trial.amount))[..] == trials.first_items(worst)
 }
 
-fn expect_plain_run(seed: u64, kind: Kind, count: Int, periods: [Int], first: Int) {
+fn expect_plain_run(seed: u64, kind: Kind, count: Int, periods: [Int], worst: Int, first: Int) {
   stream = Stream.new(seed)
-  found = stream.summarize(count, (edit trial) => amount_of(kind, edit trial), periods, first)
-  expect_plain(found, plain_ranking(stream, kind, count, first), periods)
+  found =
+    stream.summarize(count, (edit trial) => amount_of(kind, edit trial), periods, worst, first)
+  expect_plain(found, plain_ranking(stream, kind, count, first), periods, worst)
 }
 
 type Count = Int where 1 <= it <= 3000
@@ -70,13 +73,14 @@ test "a summary is that of lone trials, sorted" (
   kind: Kind,
   count: Count,
   picks: List<u16>,
+  worst: u16,
   first: u32,
 ) {
-  expect_plain_run(seed, kind, count, picks.map(pick => pick % count + 1), first)
+  expect_plain_run(seed, kind, count, picks.map(pick => pick % count + 1), worst, first)
 }
 
 test "so is one with every period, that ends at the last index" {
   count = each(1, 2, 300)
   periods = List.filled_by(count, i => count - i)
-  expect_plain_run(1, each(Kind.all), count, periods, Int.max_value() - (count - 1))
+  expect_plain_run(1, each(Kind.all), count, periods, count, Int.max_value() - (count - 1))
 }

@@ -8,9 +8,12 @@ pub data Summary {
   count: Int,
   total: i128,
   mean: F64,
-  standard_error: F64?,  // of the mean, which a run of one trial doesn't have
-  tails: List<Tail>,     // one for each period, in the order that they were given
+  standard_error: F64?,     // of the mean, which a run of one trial doesn't have
+  tails: List<Tail>,        // one for each period, in the order that they were given
+  worst: List<WorstTrial>,  // in ranking order
 }
+
+pub data WorstTrial { index: Int, amount: Int }
 
 // The first count / period trials of the ranking, rounded up.
 pub data Tail {
@@ -22,7 +25,8 @@ pub data Tail {
   index: Int,  // the last trial's index in its stream
 }
 
-pub data Request { first: Int, count: Int, periods: List<Int> }
+// `worst` is at most `count`.
+pub data Request { first: Int, count: Int, periods: List<Int>, worst: Int }
 
 // `amounts_in(start, end)` runs that range of the trials, counting from the run's first.
 pub fn Request.answer<E>(self, amounts_in: pure fn(Int, Int) -> List<Int> fails E) -> Summary
@@ -32,9 +36,11 @@ pub fn Request.answer<E>(self, amounts_in: pure fn(Int, Int) -> List<Int> fails 
   @settle(ranks, losses_by_sorting(kept, ranks), (start, end) => copy kept[start..end])
 }
 
-// The ranks at which the tails end, without repeats.
+// The ranks at which the tails and the worst trials end, without repeats.
 fn Request.ranks(self) -> List<Int> {
-  var ranks = @periods.map(period => @count.ceil_div(period)).sorted()
+  var ranks = @periods.map(period => @count.ceil_div(period))
+  if @worst > 0 { ranks.push(@worst) }
+  ranks.sort()
   ranks.dedup()
   ranks
 }
@@ -59,18 +65,25 @@ fn Request.settle<E>(
   }
 
   places = Map.of(ranking.places(counted, ranks, losses, amounts_in), place => (place.rank, place))
+  worst = if @worst == 0 {
+    []
+  } else {
+    ranking.up_to(counted, place_at(@worst, places), amounts_in)
+  }
+
   Summary {
     count: @count,
     total,
     mean: F64(total) / F64(@count),
     standard_error: squares.standard_error(@count, total),
     tails: @periods.map(period => @tail(period, places)),
+    worst: worst.map(((offset, amount)) => WorstTrial { index: @first + offset, amount }),
   }
 }
 
 fn Request.tail(self, period: Int, places: Map<Int, Place>) -> Tail {
   size = @count.ceil_div(period)
-  last = places.get(size) else panic("every rank was found")
+  last = place_at(size, places)
   Tail {
     period,
     size,
@@ -79,4 +92,8 @@ fn Request.tail(self, period: Int, places: Map<Int, Place>) -> Tail {
     loss: last.amount,
     index: @first + last.offset,
   }
+}
+
+fn place_at(rank: Int, places: Map<Int, Place>) -> Place {
+  places.get(rank) else panic("every rank was found")
 }

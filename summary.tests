@@ -2,8 +2,8 @@ import sim
 import tasks
 import ./hailstorm { Stream, Trial }
 
-fn summary_of(amounts: [Int], periods: [Int]) -> Summary {
-  Stream.new(1).summarize(amounts.size, (edit trial) => amounts[trial.index], periods)
+fn summary_of(amounts: [Int], periods: [Int], worst: Int = 0) -> Summary {
+  Stream.new(1).summarize(amounts.size, (edit trial) => amounts[trial.index], periods, worst)
 }
 
 // A tail as the ticket writes it: period, size, loss, index and total.
@@ -13,6 +13,8 @@ fn rows(found: Summary) -> List<Row> {
   found.tails.map(tail => (tail.period, tail.size, tail.loss, tail.index, tail.total))
 }
 
+fn worst_indexes(found: Summary) -> List<Int> { found.worst.map(trial => trial.index) }
+
 // The ticket's standard errors are rounded to 12 digits.
 fn has_error(found: Summary, rounded: F64) -> Bool {
   found.standard_error is some(error) and (error / rounded).is_near(1.0, 5e-12)
@@ -21,7 +23,7 @@ fn has_error(found: Summary, rounded: F64) -> Bool {
 const ten_amounts = [0, 700, 0, 300, 700, 0, -50, 300, 0, 1000]
 
 test "ten amounts with ties" {
-  found = summary_of(ten_amounts, [10, 4, 2, 1, 4])
+  found = summary_of(ten_amounts, [10, 4, 2, 1, 4], 4)
   expect found.count == 10 and found.total == 2950 and found.mean == 295.0
   expect has_error(found, 119.826263120)
   expect rows(found) == [
@@ -33,11 +35,19 @@ test "ten amounts with ties" {
   ]
 
   expect found.tails.map(tail => tail.mean) == [1000.0, 800.0, 600.0, 295.0, 800.0]
+  expect worst_indexes(found) == [9, 1, 4, 3]
 }
 
 test "a tail may end among tied trials" {
-  found = summary_of(ten_amounts, [5, 3])
+  found = summary_of(ten_amounts, [5, 3], 12)
   expect rows(found) == [(5, 2, 700, 1, 1700), (3, 4, 300, 3, 2700)]
+  expect worst_indexes(found) == [9, 1, 4, 3, 7, 0, 2, 5, 8, 6]
+}
+
+test "there may be no periods, and any number of worst trials" {
+  worst = each(0, 1, 10, Int.max_value())
+  found = summary_of(ten_amounts, [], worst)
+  expect found.total == 2950 and found.tails.is_empty() and found.worst.size == min(worst, 10)
 }
 
 test "huge amounts that are nearly equal" {
@@ -55,43 +65,43 @@ test "the least amount and the greatest" {
 
 test "drawn amounts, from a large first index" {
   stream = Stream.new(2027).child(4)
-  found = stream.summarize(100_003, (edit trial) => trial.below(1000), [200, 7], 5_000_000_000)
+  found = stream.summarize(100_003, (edit trial) => trial.below(1000), [200, 7], 3, 5_000_000_000)
   expect found.total == 49_970_361
   expect has_error(found, 0.909504167502)
   expect rows(found)
     == [(200, 501, 995, 5_000_086_552, 499_522), (7, 14_287, 855, 5_000_070_167, 13_248_070)]
+  expect worst_indexes(found) == [5_000_000_079, 5_000_000_393, 5_000_001_634]
+  expect found.worst.all(trial => trial.amount == 999)
 }
 
 test "a million equal amounts" {
-  found = Stream.new(1).summarize(1_000_000, (edit _) => 7, [200], 50)
+  found = Stream.new(1).summarize(1_000_000, (edit _) => 7, [200], 2, 50)
   expect found.standard_error == 0.0
   expect rows(found) == [(200, 5000, 7, 5049, 35_000)]
+  expect worst_indexes(found) == [50, 51]
 }
 
 test "one trial" {
-  found = Stream.new(1).summarize(1, (edit _) => 7, [1], 50)
+  found = Stream.new(1).summarize(1, (edit _) => 7, [1], 0, 50)
   expect found.total == 7 and found.standard_error is none
   expect rows(found) == [(1, 1, 7, 50, 7)]
 }
 
 data Refused { index: Int }
 
-test "a summary fails as its lowest failing trial did" {
-  expect Stream.new(1)
-    .summarize(
-      1_000_000,
-      (edit trial) => {
-        if trial.index == 400_000 or trial.index == 900_000 { fail Refused { index: trial.index } }
-        1
-      },
-      [200],
-    ) fails Refused { index: 400_000 }
+fn refuse_two(edit trial: Trial) -> Int {
+  if trial.index == 400_000 or trial.index == 900_000 { fail Refused { index: trial.index } }
+  1
 }
 
-fn panics(count: Int, periods: List<Int>, first: Int) -> Bool {
+test "a summary fails as its lowest failing trial did" {
+  expect Stream.new(1).summarize(1_000_000, refuse_two, [200], 2) fails Refused { index: 400_000 }
+}
+
+fn panics(count: Int, periods: List<Int>, worst: Int, first: Int) -> Bool {
   sim.allow_panics(1)
   _ = tasks.isolated(
-    f: () => Stream.new(1).summarize(count, (edit _) => 1, periods, first).count
+    f: () => Stream.new(1).summarize(count, (edit _) => 1, periods, worst, first).count
   ) catch _ {
     return true
   }
@@ -99,9 +109,11 @@ fn panics(count: Int, periods: List<Int>, first: Int) -> Bool {
   false
 }
 
-test "a period under 1 or over the count panics" { expect panics(10, [1, each(-1, 0, 11)], 0) }
+test "a period under 1 or over the count panics" { expect panics(10, [1, each(-1, 0, 11)], 0, 0) }
 
 test "so does a run that's empty, or starts or ends outside the indexes" {
   (count, first) = each((0, 0), (-1, 0), (1, -1), (2, Int.max_value()))
-  expect panics(count, [], first)
+  expect panics(count, [], 0, first)
 }
+
+test "so does a negative number of worst trials" { expect panics(10, [], -1, 0) }
