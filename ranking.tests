@@ -1,5 +1,6 @@
 // Compares whole summaries with the ticket's words: run each trial alone, and sort.
 import ./hailstorm { Stream, Summary, Trial }
+import ./summary { Request }
 
 // Each kind of amount has its own pattern of ties, signs and sizes.
 type Kind = few_values | capped | any_size | any_bits | huge | extremes | rising | falling
@@ -64,6 +65,13 @@ fn expect_plain_run(seed: u64, kind: Kind, count: Int, periods: [Int], worst: In
   found =
     stream.summarize(count, (edit trial) => amount_of(kind, edit trial), periods, worst, first)
   expect_plain(found, plain_ranking(stream, kind, count, first), periods, worst)
+
+  // A long run searches its amounts, and doesn't keep them. That changes no bit of the answer.
+  request = Request { first, count, periods, worst: min(worst, count), most_kept: 0 }
+  expect found == request.answer((start, end) => List.filled_by(end - start, k => {
+    var trial = stream.trial(first + start + k)
+    amount_of(kind, edit trial)
+  }))
 }
 
 type Count = Int where 1 <= it <= 3000

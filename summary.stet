@@ -1,7 +1,11 @@
-// Summarizes a run's amounts.
+// Summarizes a run in bounded memory, by running its trials several times.
+//
+// search.stet finds the amount at each rank that's wanted, census.stet counts and adds up what's
+// above those amounts, and ranking.stet picks out the trials.
 import ./census { Census }
 import ./parts
 import ./ranking { Place }
+import ./search
 import ./squares { Squares }
 
 pub data Summary {
@@ -25,13 +29,24 @@ pub data Tail {
   index: Int,  // the last trial's index in its stream
 }
 
-// `worst` is at most `count`.
-pub data Request { first: Int, count: Int, periods: List<Int>, worst: Int }
+pub data Request {
+  first: Int,
+  count: Int,
+  periods: List<Int>,
+  worst: Int,  // at most `count`
+
+  // A run of up to this many trials keeps its amounts, which is quicker than searching them.
+  most_kept: Int = 1 << 20,
+}
 
 // `amounts_in(start, end)` runs that range of the trials, counting from the run's first.
 pub fn Request.answer<E>(self, amounts_in: pure fn(Int, Int) -> List<Int> fails E) -> Summary
     fails E {
   ranks = @ranks()
+  if @count > @most_kept {
+    return @settle(ranks, search.losses(@count, ranks, amounts_in), amounts_in)
+  }
+
   kept = parts.map(@count, amounts_in).flatten()
   @settle(ranks, losses_by_sorting(kept, ranks), (start, end) => copy kept[start..end])
 }

@@ -98,6 +98,16 @@ test "a summary fails as its lowest failing trial did" {
   expect Stream.new(1).summarize(1_000_000, refuse_two, [200], 2) fails Refused { index: 400_000 }
 }
 
+// Every part stops at its first failure, so this reaches the arithmetic of a run that's too long to
+// finish. With no rank to search for, it's the census that fails.
+test "so does the longest, with no overflow" {
+  worst = each(0, 5)
+  expect Stream.new(1).summarize(Int.max_value(), (edit trial) => {
+    if trial.index >= 5000 { fail Refused { index: trial.index } }
+    1
+  }, [], worst, 1) fails Refused { index: 5000 }
+}
+
 fn panics(count: Int, periods: List<Int>, worst: Int, first: Int) -> Bool {
   sim.allow_panics(1)
   _ = tasks.isolated(
