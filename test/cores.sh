@@ -6,11 +6,16 @@ trap 'rm -r "$work"' EXIT
 stet build demo/main.stet -o "$work/hail" --quiet
 
 # The count is prime, so the parts and the groups come out uneven.
-STET_CORES=1 "$work/hail" --storms 20000003 > "$work/one-core"
+STET_CORES=1 "$work/hail" --storms 20000003 --tail > "$work/one-core"
 for cores in 2 3 4 7 16; do
-  STET_CORES=$cores "$work/hail" --storms 20000003 > "$work/more-cores"
+  STET_CORES=$cores "$work/hail" --storms 20000003 --tail > "$work/more-cores"
   diff "$work/one-core" "$work/more-cores"
 done
+
+# The tail's four lines come after the usual report, which stays the same.
+"$work/hail" --storms 20000003 > "$work/usual"
+head -n 7 "$work/one-core" | diff "$work/usual" -
+test "$(wc -l < "$work/one-core")" -eq 11
 
 stet build test/order.stet -o "$work/order" --quiet
 for cores in 1 2 3 4 7 16; do
