@@ -22,6 +22,13 @@ for cores in 1 2 3 4 7 16; do
   STET_CORES=$cores "$work/order"
 done
 
+stet build test/sorted.stet -o "$work/sorted" --quiet
+STET_CORES=1 "$work/sorted" > "$work/one-core"
+for cores in 3 16; do
+  STET_CORES=$cores "$work/sorted" > "$work/more-cores"
+  diff "$work/one-core" "$work/more-cores"
+done
+
 # This is the report in README.md.
 "$work/hail" --storms 1000000000 > "$work/billion"
 diff - "$work/billion" <<'END'

@@ -43,7 +43,11 @@ fn fails_at_lowest(stream: Stream, count: Int) -> Bool {
     failures.push(e.index)
   }
 
-  failures == [lowest, lowest]
+  _ = stream.summarize(count, (edit trial) => refuse_from(lowest, edit trial), [10], 3) catch e {
+    failures.push(e.index)
+  }
+
+  failures == [lowest, lowest, lowest]
 }
 
 fn main() -> u8 {
