@@ -223,9 +223,10 @@ pub inline fn Stream.summarize<E>(
   worst: Int,
   first: TrialIndex = 0,
 ) -> Summary fails E {
-  require count > 0, count - 1 <= Int.max_value() - first
-  require every period in periods { 1 <= period <= count }
-  require worst >= 0
+  require count > 0, count - 1 <= Int.max_value() - first, worst >= 0
+
+  // As a `require`, this would warn most callers that it runs a loop.
+  if not periods.all(period => 1 <= period <= count) { panic("a period is from 1 to the count") }
 
   request = summary.Request { first, count, periods, worst: min(worst, count) }
   request.answer((start, end) => @amounts_of_part(first + start, end - start, amount))
