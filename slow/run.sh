@@ -1,0 +1,12 @@
+#!/bin/sh
+# Runs the checks that need a quiet machine, which the gate can't promise. They use up to four cores.
+set -e
+cd "$(dirname "$0")/.."
+work=$(mktemp -d)
+trap 'rm -r "$work"' EXIT
+cores=$(getconf _NPROCESSORS_ONLN)
+
+for check in busy_cores billion; do
+  stet build "slow/$check.stet" -o "$work/$check" --quiet
+  STET_CORES=$((cores < 4 ? cores : 4)) "$work/$check"
+done
