@@ -9,6 +9,7 @@ pub module
 
 part plain
 
+import ./amounts
 import ./forecast { Forecast, most_blocks }
 import ./parts
 import ./philox { Block, Group, Key, group_size }
@@ -225,6 +226,11 @@ pub inline fn Stream.summarize<E>(
 ) -> Summary fails E {
   require count > 0, count - 1 <= Int.max_value() - first, worst >= 0
 
+  // The whole numbers are those of lone trials, ranked.
+  claim if succeeds and every index in first..first + count { @amount_repeats(index, amount) } {
+    @has_plain_summary(first, count, amount, periods, min(worst, count), result)
+  }
+
   // As a `require`, this would warn most callers that it runs a loop.
   if not periods.all(period => 1 <= period <= count) { panic("a period is from 1 to the count") }
 
@@ -232,15 +238,32 @@ pub inline fn Stream.summarize<E>(
   request.answer((start, end) => @amounts_of_part(first + start, end - start, amount))
 }
 
-inline fn Stream.amounts_of_part<E>(
+fn Stream.amounts_of_part<E>(
   self,
   first: TrialIndex,
   count: Int,
   amount: pure fn(edit Trial) -> Int fails E,
 ) -> List<Int> fails E {
-  var amounts = List.filled(count, 0)
-  @each_trial(first, count, (offset, edit trial) => { amounts[offset] = amount(edit trial) })
-  amounts
+  claim if succeeds { result.size == count }
+  claim if succeeds and every index in first..first + count { @amount_repeats(index, amount) } {
+    every k in 0..count { @lone_amount(first + k, amount) == result[k] }
+  }
+
+  var found = List.filled(count, 0)
+  @each_trial(first, count, (offset, edit trial) => {
+    invariant found.size == count
+    invariant if every index in first..first + count { @amount_repeats(index, amount) } {
+      every k in 0..offset { @lone_amount(first + k, amount) == found[k] }
+    }
+
+    prove trial.index == first + offset
+    spec fresh = trial
+    more = amount(edit trial)
+    prove amount_for(fresh, amount) == more
+    found[offset] = more
+  })
+
+  found
 }
 
 // A block is a long chain of multiplications, so a group's blocks are made side by side, before any

@@ -148,13 +148,20 @@ fn part_size(count: Int) -> Int {
   count.ceil_div((count / small_part).clamp(fewest_parts, parts_per_fold))
 }
 
-// Cuts `0..count` as a total does, and returns each part's answer, in order.
-pub inline fn map<T, E>(count: Int, answer_of: pure fn(Int, Int) -> T fails E) -> List<T> fails E {
+// Cuts `0..count` as a total does. Part k runs from `result[k]` to `result[k + 1]`.
+pub fn bounds(count: Int) -> List<Int> {
   require count > 0
+  claim are_bounds(result, count)
 
   size = part_size(count)
-  parallel.filled_by(count.ceil_div(size), part => {
-    start = part * size
-    answer_of(start, start + min(size, count - start))
-  })
+  starts = List.filled_by(count.ceil_div(size), part => part * size)
+  prove every part in 0..starts.size { 0 <= part * size < count }
+  starts + [count]
+}
+
+pub spec fn are_bounds(cuts: [Int], count: Int) -> Bool {
+  cuts.size > 1
+    and cuts[0] == 0
+    and cuts[cuts.size - 1] == count
+    and every k in 0..cuts.size - 1 { 0 <= cuts[k] < cuts[k + 1] <= count }
 }

@@ -27,13 +27,9 @@ test "so do those of the shortest and longest runs" {
   expect_whole_range(each(0, 1, 31, 32, 33, 1000, 2047, 2113, 65_537, Int.max_value()))
 }
 
-test "a map's parts come in order, with no gap or overlap, and none is empty" {
+test "a summary's parts come in order and cover the run, and none is empty" {
   count = each(1, 31, 32, 33, 1000, 2047, 2113, 65_537, Int.max_value())
-  var done = 0
-  for (start, end) in map(count, (start, end) => (start, end)) {
-    expect done == start < end
-    done = end
-  }
-
-  expect done == count
+  cuts = bounds(count)
+  expect cuts.first() == 0 and cuts.last() == count and cuts.size <= 1025
+  for k in 1..cuts.size { expect cuts[k - 1] < cuts[k] }
 }

@@ -1,5 +1,5 @@
-// Plain runs, which `total` and `fold` are proved to match. They start each trial by itself, and
-// share no code with the real runs. Only proofs use them.
+// Plain runs, which `total`, `fold` and `summarize` are proved to match. They start each trial by
+// itself, and share no code with the real runs. Only proofs use them.
 //
 // A closure is given a whole Trial, so for all that the prover knows, it could tell a run's trial
 // from a lone one by what was made in advance. A user's can't, since those fields are private and
@@ -58,6 +58,30 @@ spec fn Stream.lone_amounts<E>(
   amount: pure fn(edit Trial) -> Int fails E,
 ) -> parts.Amounts {
   parts.Amounts { items: range_list(0, count).map(offset => @lone_amount(first + offset, amount)) }
+}
+
+// The lone trials' amounts. A summary that succeeds has run every trial, so none is missing.
+spec fn Stream.plain_run<E>(
+  self,
+  first: Int,
+  count: Int,
+  amount: pure fn(edit Trial) -> Int fails E,
+) -> amounts.Run {
+  amounts.Run {
+    amounts: range_list(0, count).map(offset => @lone_amount(first + offset, amount) else 0),
+  }
+}
+
+internal spec fn Stream.has_plain_summary<E>(
+  self,
+  first: Int,
+  count: Int,
+  amount: pure fn(edit Trial) -> Int fails E,
+  periods: [Int],
+  worst: Int,
+  found: Summary,
+) -> Bool {
+  found.is_of(@plain_run(first, count, amount), first, periods, worst)
 }
 
 // What `add` makes of this tally and this trial.

@@ -1,5 +1,5 @@
 // Rules about several calls. This file is only here for its proofs, and users can't import it.
-import ./hailstorm { Stream, Trial, TrialIndex, WeightedTable, amount_for, tally_after }
+import ./hailstorm { Stream, Summary, Trial, TrialIndex, WeightedTable, amount_for, tally_after }
 import ./parts
 
 pub fn jumping_matches_stepping(stream: Stream, index: TrialIndex, position: u64) -> Bool {
@@ -77,6 +77,24 @@ pub fn fold_of_floats<E>(
   }
 
   stream.fold(count, empty, add, join, first)
+}
+
+// The same goes for `summarize`.
+pub fn summary_of_any<E>(
+  stream: Stream,
+  count: Int,
+  amount: pure fn(edit Trial) -> Int fails E,
+  periods: [Int],
+  worst: Int,
+  first: TrialIndex,
+) -> Summary fails E {
+  require count > 0, count - 1 <= Int.max_value() - first, worst >= 0
+  claim if succeeds
+      and every index in first..first + count { stream.amount_repeats(index, amount) } {
+    stream.has_plain_summary(first, count, amount, periods, min(worst, count), result)
+  }
+
+  stream.summarize(count, amount, periods, worst, first)
 }
 
 // Two batches are cut differently from the whole run, and still add up to its total.

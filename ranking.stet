@@ -3,16 +3,24 @@
 // Once a rank's amount is known, a census says how many trials have more, and which part holds the
 // right one of those that tie. So only that part has to run again.
 import parallel
-import ./census { Census, Part, batch_size }
+import ./amounts { Run, count_above, count_ties, total_above }
+import ./census { Census, Part, batch_size, read_batch }
+
+part ranking_proof
 
 // The trial at a rank, which counts from 1, and the total of the ranking up to and including it.
 pub data Place { rank: Int, offset: Int, amount: Int, total: i128 }
 
+pub spec fn Place.is_in(self, run: Run) -> Bool {
+  run.has_at_rank(@rank, @offset, @amount) and @total == run.total_up_to(@rank, @amount)
+}
+
 // A Place that's still being looked for. `passed` counts the trials that are known to rank ahead of
 // it: all those with more, and the ties that have been gone through.
-data Target { rank: Int, amount: Int, total: i128, part: Int, passed: Int }
+data Target { rank: Int, amount: Int, total: i128, part_start: Int, passed: Int }
 
-// Finds each rank's place, in no particular order. `losses[k]` is the amount at `ranks[k]`.
+// Finds each rank's place, in no particular order. `losses[k]` is the amount at `ranks[k]`. A wrong
+// one panics, so the claim doesn't depend on how they were found.
 pub fn places<E>(
   counted: Census,
   ranks: [Int],
@@ -20,58 +28,144 @@ pub fn places<E>(
   amounts_in: pure fn(Int, Int) -> List<Int> fails E,
 ) -> List<Place> fails E {
   require ranks.size == losses.size
+  claim if succeeds {
+    every run: Run {
+      if counted.is_of(run) and run.is_read_by(amounts_in) {
+        every place in result { place.is_in(run) }
+      }
+    }
+  }
 
   targets = List.filled_by(ranks.size, k => Target.of(counted, ranks[k], losses[k]))
-  found = parallel.filled_by(counted.parts.size, number => {
-    places_in(counted.parts[number], targets.filter(target => target.part == number), amounts_in)
-  })
-
+  found = parallel.map(counted.parts, part => places_in(part, targets, amounts_in))
   found.flatten()
 }
 
 fn Target.of(counted: Census, rank: Int, amount: Int) -> Target {
+  claim every run: Run {
+    if counted.is_of(run) { result.has_reached(run, result.part_start) }
+  }
+
   level = counted.level_of(amount)
   var passed = 0, total = i128(0)
-  for part in counted.parts {
+  for number, part in counted.parts {
+    invariant every run: Run {
+      if counted.is_of(run) {
+        passed == count_above(run.amounts[..counted.bounds[number]], amount)
+          and total == total_above(run.amounts[..counted.bounds[number]], amount)
+      }
+    }
+
+    proof part_joins(counted, number, level)
     passed += part.levels[level].above
     total += part.levels[level].above_total
   }
 
   if passed >= rank { panic("fewer trials than the rank are above its amount") }
   total += i128(rank - passed) * amount
+  prove every run: Run {
+    if counted.is_of(run) { total == run.total_up_to(rank, amount) }
+  }
+
   for number, part in counted.parts {
+    invariant every run: Run {
+      if counted.is_of(run) {
+        passed
+          == count_above(run.amounts, amount)
+            + count_ties(run.amounts[..counted.bounds[number]], amount)
+      }
+    }
+
+    proof part_joins(counted, number, level)
     ties = part.levels[level].ties
-    if passed + ties >= rank { return Target { rank, amount, total, part: number, passed } }
+    if passed + ties >= rank {
+      return Target { rank, amount, total, part_start: part.start, passed }
+    }
+
     passed += ties
   }
 
   panic("enough trials have the rank's amount")
 }
 
-// The part runs once, however many targets it holds.
+// Finds the targets that are in this part. It runs once, however many there are.
 fn places_in<E>(
   part: Part,
-  take targets: List<Target>,
+  all: [Target],
   amounts_in: pure fn(Int, Int) -> List<Int> fails E,
 ) -> List<Place> fails E {
+  claim if succeeds {
+    every run: Run {
+      if are_ready(all, part, run) and run.is_read_by(amounts_in) {
+        every place in result { place.is_in(run) }
+      }
+    }
+  }
+
+  var targets = all.filter(target => target.part_start == part.start)
   var found = List<Place>(), at = part.start
   while at < part.end and found.size < targets.size {
-    next = at + min(batch_size, part.end - at)
-    batch = amounts_in(at, next)
-    for edit target in targets {
-      if target.passed < target.rank and target.look_in(at, batch) is some(place) {
-        found.push(place)
+    invariant part.start <= at
+    invariant every run: Run {
+      if are_ready(all, part, run) and run.is_read_by(amounts_in) {
+        are_right_at(at, targets, found, run)
       }
     }
 
+    next = at + min(batch_size, part.end - at)
+    look_for(edit targets, at, read_batch(at, next, amounts_in), edit found)
     at = next
   }
 
   found
 }
 
+fn look_for(edit targets: [Target], start: Int, batch: [Int], edit found: List<Place>) {
+  spec end = start + batch.size
+  claim every run: Run {
+    if run.has_batch(start, end, batch) and are_right_at(start, old targets, old found, run) {
+      are_right_at(end, targets, found, run)
+    }
+  }
+
+  for k in 0..targets.size {
+    invariant every j in k..targets.size { targets[j] == (old targets)[j] }
+    invariant every run: Run {
+      if run.has_batch(start, end, batch) and are_right_at(start, old targets, old found, run) {
+        are_right_at(end, targets[..k], found, run)
+      }
+    }
+
+    if targets[k].passed >= targets[k].rank { continue }
+    if targets[k].look_in(start, batch) is some(place) { found.push(place) }
+  }
+}
+
 fn Target.look_in(edit self, start: Int, batch: [Int]) -> Place? {
+  proved require @passed < @rank
+  spec end = start + batch.size
+  claim if result is not none { @passed == @rank }
+  claim every run: Run {
+    if run.has_batch(start, end, batch) and (old self).has_reached(run, start) {
+      if result is some(place) { place.is_in(run) } else { @has_reached(run, end) }
+    }
+  }
+
   for k, amount in batch {
+    invariant @passed < @rank
+    invariant every run: Run {
+      if run.has_batch(start, end, batch) and (old self).has_reached(run, start) {
+        @has_reached(run, start + k)
+      }
+    }
+
+    prove every run: Run {
+      if run.has_batch(start, end, batch) {
+        run.has(start + k, amount)
+          and run.amounts[..start + k + 1] == run.amounts[..start + k] + [amount]
+      }
+    }
+
     @passed += Int(amount == @amount)
     if @passed == @rank {
       return Place { rank: @rank, offset: start + k, amount, total: @total }
@@ -87,36 +181,98 @@ pub fn up_to<E>(
   last: Place,
   amounts_in: pure fn(Int, Int) -> List<Int> fails E,
 ) -> List<(Int, Int)> fails E {
-  level = counted.level_of(last.amount)
-  found = parallel.map(counted.parts, part => {
-    // Most parts have none of the few worst trials, and needn't run again.
-    counts = part.levels[level]
-    has_some = counts.above > 0 or (counts.ties > 0 and part.start <= last.offset)
-    if has_some { up_to_in(part, last, amounts_in) } else { [] }
-  })
+  claim if succeeds { result.size == last.rank }
+  claim if succeeds {
+    every run: Run {
+      if counted.is_of(run) and run.is_read_by(amounts_in) and last.is_in(run) {
+        starts_ranking(result, run)
+      }
+    }
+  }
 
-  // The sort is stable, so ties stay in the order of their offsets. Negating could overflow.
-  var trials = found.flatten()
-  trials.sort_by_int(((_, amount)) => ~amount)
-  trials
+  level = counted.level_of(last.amount)
+  found = parallel.map(counted.parts, part => up_to_in(part, level, last, amounts_in))
+  in_ranking_order(found, last)
 }
 
 fn up_to_in<E>(
   part: Part,
+  level: Int,
   last: Place,
   amounts_in: pure fn(Int, Int) -> List<Int> fails E,
 ) -> List<(Int, Int)> fails E {
+  claim if succeeds {
+    every run: Run {
+      if is_inside(part, run) and run.is_read_by(amounts_in) { are_in(result, run) }
+    }
+  }
+
+  // Most parts have none of the few worst trials, and needn't run again.
+  counts = part.levels[level]
+  if counts.above == 0 and (counts.ties == 0 or part.start > last.offset) { return [] }
+
   var found = List<(Int, Int)>(), at = part.start
   while at < part.end {
-    next = at + min(batch_size, part.end - at)
-    for k, amount in amounts_in(at, next) {
-      if amount > last.amount or (amount == last.amount and at + k <= last.offset) {
-        found.push((at + k, amount))
-      }
+    invariant part.start <= at
+    invariant every run: Run {
+      if is_inside(part, run) and run.is_read_by(amounts_in) { are_in(found, run) }
     }
 
+    next = at + min(batch_size, part.end - at)
+    keep_up_to(last, at, read_batch(at, next, amounts_in), edit found)
     at = next
   }
 
   found
+}
+
+fn keep_up_to(last: Place, start: Int, batch: [Int], edit found: List<(Int, Int)>) {
+  claim every run: Run {
+    if run.has_batch(start, start + batch.size, batch) and are_in(old found, run) {
+      are_in(found, run)
+    }
+  }
+
+  for k, amount in batch {
+    invariant every run: Run {
+      if run.has_batch(start, start + batch.size, batch) and are_in(old found, run) {
+        are_in(found, run)
+      }
+    }
+
+    if not is_ahead((last.offset, last.amount), (start + k, amount)) {
+      found.push((start + k, amount))
+    }
+  }
+}
+
+fn is_ahead(a: (Int, Int), b: (Int, Int)) -> Bool { a.1 > b.1 or (a.1 == b.1 and a.0 < b.0) }
+
+fn in_ranking_order(found: [List<(Int, Int)>], last: Place) -> List<(Int, Int)> {
+  claim result.size == last.rank
+  claim every run: Run {
+    if last.is_in(run) and every trials in found { are_in(trials, run) } {
+      starts_ranking(result, run)
+    }
+  }
+
+  // The sort is stable, so ties stay in the order of their offsets. Negating could overflow.
+  var all = found.flatten()
+  all.sort_by_int(((_, amount)) => ~amount)
+
+  // As many trials as `last`'s rank, which are in order and end with it, can have no gap.
+  is_whole = all.size == last.rank
+    and all.last() == (last.offset, last.amount)
+    and (all.size - 1).all_below(k => is_ahead(all[k], all[k + 1]))
+  if not is_whole { panic("each of the worst trials was found once") }
+  prove every run: Run {
+    if last.is_in(run) and every trials in found { are_in(trials, run) } {
+      starts_ranking(all, run)
+    }
+  } by {
+    prove are_in(all, run)
+    has_no_gap(all, run)
+  }
+
+  all
 }

@@ -2,6 +2,8 @@
 //
 // search.stet finds the amount at each rank that's wanted, census.stet counts and adds up what's
 // above those amounts, and ranking.stet picks out the trials.
+import parallel
+import ./amounts { Run, batch_for }
 import ./census { Census }
 import ./parts
 import ./ranking { Place }
@@ -39,6 +41,23 @@ pub data Request {
   most_kept: Int = 1 << 20,
 }
 
+// Whether the whole numbers are right for this run, whose first trial has the index `first`.
+internal spec fn Summary.is_of(self, run: Run, first: Int, periods: [Int], worst: Int) -> Bool {
+  @count == run.amounts.size
+    and @total == run.amounts.sum()
+    and @tails.size == periods.size
+    and (every k, tail in @tails { tail.is_of(run, first, periods[k]) })
+    and @worst.size == worst
+    and every k, trial in @worst { run.has_at_rank(k + 1, trial.index - first, trial.amount) }
+}
+
+spec fn Tail.is_of(self, run: Run, first: Int, period: Int) -> Bool {
+  @period == period
+    and (@size - 1) * period < run.amounts.size <= @size * period
+    and run.has_at_rank(@size, @index - first, @loss)
+    and @total == run.total_up_to(@size, @loss)
+}
+
 // `amounts_in(start, end)` runs that range of the trials, counting from the run's first.
 pub fn Request.answer<E>(self, amounts_in: pure fn(Int, Int) -> List<Int> fails E) -> Summary
     fails E {
@@ -47,7 +66,7 @@ pub fn Request.answer<E>(self, amounts_in: pure fn(Int, Int) -> List<Int> fails 
     return @settle(ranks, search.losses(@count, ranks, amounts_in), amounts_in)
   }
 
-  kept = parts.map(@count, amounts_in).flatten()
+  kept = all_amounts(@count, amounts_in)
   @settle(ranks, losses_by_sorting(kept, ranks), (start, end) => copy kept[start..end])
 }
 
@@ -58,6 +77,47 @@ fn Request.ranks(self) -> List<Int> {
   ranks.sort()
   ranks.dedup()
   ranks
+}
+
+fn all_amounts<E>(count: Int, amounts_in: pure fn(Int, Int) -> List<Int> fails E) -> List<Int>
+    fails E {
+  require count > 0
+  claim if succeeds {
+    every run: Run {
+      if run.amounts.size == count and run.is_read_by(amounts_in) { result == run.amounts }
+    }
+  }
+
+  bounds = parts.bounds(count)
+  batches = parallel.filled_by(bounds.size - 1, k => amounts_in(bounds[k], bounds[k + 1]))
+  prove every k in 0..batches.size {
+    batch_for(bounds[k], bounds[k + 1], amounts_in) == batches[k]
+  }
+
+  joined(batches, bounds)
+}
+
+fn joined(batches: [List<Int>], bounds: [Int]) -> List<Int> {
+  claim every run: Run {
+    if are_batches_of(run, batches, bounds) { result == run.amounts }
+  }
+
+  var all = List<Int>()
+  for k, batch in batches {
+    invariant every run: Run {
+      if are_batches_of(run, batches, bounds) { all == run.amounts[..bounds[k]] }
+    }
+
+    all.extend(batch)
+  }
+
+  all
+}
+
+spec fn are_batches_of(run: Run, batches: [List<Int>], bounds: [Int]) -> Bool {
+  parts.are_bounds(bounds, run.amounts.size)
+    and bounds.size == batches.size + 1
+    and every k, batch in batches { run.has_batch(bounds[k], bounds[k + 1], batch) }
 }
 
 fn losses_by_sorting(take amounts: List<Int>, ranks: [Int]) -> List<Int> {
@@ -72,33 +132,62 @@ fn Request.settle<E>(
   losses: [Int],
   amounts_in: pure fn(Int, Int) -> List<Int> fails E,
 ) -> Summary fails E {
+  claim if succeeds {
+    every run: Run {
+      if run.amounts.size == @count and run.is_read_by(amounts_in) {
+        result.is_of(run, @first, @periods, @worst)
+      }
+    }
+  }
+
   counted = Census.of(@count, losses, amounts_in)
+  places = ranking.places(counted, ranks, losses, amounts_in)
+  if @worst == 0 { return @assemble(counted, places, []) }
+  last = places.first_where(place => place.rank == @worst) else panic("every rank was found")
+  @assemble(counted, places, ranking.up_to(counted, last, amounts_in))
+}
+
+fn Request.assemble(self, counted: Census, places: [Place], worst: [(Int, Int)]) -> Summary {
+  claim every run: Run {
+    if run.amounts.size == @count
+        and counted.is_of(run)
+        and ranking.starts_ranking(worst, run)
+        and every place in places { place.is_in(run) } {
+      result.is_of(run, @first, @periods, worst.size)
+    }
+  }
+
   var total = i128(0), squares = Squares.zero()
-  for part in counted.parts {
+  for number, part in counted.parts {
+    invariant every run: Run {
+      if counted.is_of(run) { total == run.amounts[..counted.bounds[number]].sum() }
+    }
+
     total += part.total
     squares.add(part.squares)
   }
 
-  places = Map.of(ranking.places(counted, ranks, losses, amounts_in), place => (place.rank, place))
-  worst = if @worst == 0 {
-    []
-  } else {
-    ranking.up_to(counted, place_at(@worst, places), amounts_in)
-  }
-
+  by_rank = places.sorted_by(place => place.rank)
   Summary {
     count: @count,
     total,
     mean: F64(total) / F64(@count),
     standard_error: squares.standard_error(@count, total),
-    tails: @periods.map(period => @tail(period, places)),
+    tails: @periods.map(period => @tail(period, by_rank)),
     worst: worst.map(((offset, amount)) => WorstTrial { index: @first + offset, amount }),
   }
 }
 
-fn Request.tail(self, period: Int, places: Map<Int, Place>) -> Tail {
+fn Request.tail(self, period: Int, by_rank: [Place]) -> Tail {
+  claim every run: Run {
+    if run.amounts.size == @count and every place in by_rank { place.is_in(run) } {
+      result.is_of(run, @first, period)
+    }
+  }
+
   size = @count.ceil_div(period)
-  last = place_at(size, places)
+  last = by_rank[by_rank.partition_point(place => place.rank < size)]
+  if last.rank != size { panic("every rank was found") }
   Tail {
     period,
     size,
@@ -107,8 +196,4 @@ fn Request.tail(self, period: Int, places: Map<Int, Place>) -> Tail {
     loss: last.amount,
     index: @first + last.offset,
   }
-}
-
-fn place_at(rank: Int, places: Map<Int, Place>) -> Place {
-  places.get(rank) else panic("every rank was found")
 }
