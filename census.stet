@@ -56,9 +56,7 @@ pub fn read_batch<E>(
     }
   }
 
-  batch = amounts_in(start, end)
-  prove batch_for(start, end, amounts_in) == batch
-  batch
+  amounts_in(start, end)
 }
 
 pub fn Census.of<E>(
@@ -115,7 +113,6 @@ fn Part.of<E>(
   var bands = List.filled(losses.size, Band {}), squares = Squares.zero(), at = start
   spec var seen: List<Int> = []
   while at < end {
-    invariant bands.size == losses.size
     invariant if is_sound { start <= at <= end and are_bands_of(bands, losses, seen) }
     invariant every run: Run {
       if is_sound and end <= run.amounts.size <= Int.max_value() and run.is_read_by(amounts_in) {
@@ -134,7 +131,6 @@ fn Part.of<E>(
   var levels = List.filled(losses.size, Level { above: 0, above_total: 0, ties: 0 })
   var above = 0, total = i128(0)
   for number in reverse 0..bands.size {
-    invariant levels.size == losses.size
     invariant above == counts_from(bands, number) and total == totals_from(bands, number)
     invariant if is_sound {
       every k in number..levels.size { levels[k].is_of(seen, losses[k]) }
@@ -154,6 +150,7 @@ fn add_to_bands(edit bands: [Band], losses: [Int], batch: [Int], earlier: ProofO
   claim if is_sound { are_bands_of(bands, losses, earlier + batch) }
 
   for k, amount in batch {
+    // The bands stay right for all the amounts that have been added.
     invariant if is_sound { are_bands_of(bands, losses, earlier + batch[..k]) }
 
     number = losses.partition_point(loss => loss < amount)
@@ -162,7 +159,6 @@ fn add_to_bands(edit bands: [Band], losses: [Int], batch: [Int], earlier: ProofO
     band.count += 1
     band.total += amount
     band.ties += Int(amount == losses[number])
-    prove earlier + batch[..k + 1] == earlier + batch[..k] + [amount]
     prove if is_sound { are_bands_of(bands, losses, earlier + batch[..k] + [amount]) } by {
       one_more(before, bands, losses, earlier + batch[..k], amount, number)
     }

@@ -79,6 +79,5 @@ proof fn one_more(
       and after[k].ties == count_ties(amounts + [amount], losses[k])
   } by {
     sums_grow(before, after, number, amount, k + 1)
-    prove (amount > losses[k]) == (k < number)
   }
 }

@@ -63,9 +63,6 @@ fn Target.of(counted: Census, rank: Int, amount: Int) -> Target {
 
   if passed >= rank { panic("fewer trials than the rank are above its amount") }
   total += i128(rank - passed) * amount
-  prove every run: Run {
-    if counted.is_of(run) { total == run.total_up_to(rank, amount) }
-  }
 
   for number, part in counted.parts {
     invariant every run: Run {
@@ -159,13 +156,6 @@ fn Target.look_in(edit self, start: Int, batch: [Int]) -> Place? {
       }
     }
 
-    prove every run: Run {
-      if run.has_batch(start, end, batch) {
-        run.has(start + k, amount)
-          and run.amounts[..start + k + 1] == run.amounts[..start + k] + [amount]
-      }
-    }
-
     @passed += Int(amount == @amount)
     if @passed == @rank {
       return Place { rank: @rank, offset: start + k, amount, total: @total }
@@ -214,9 +204,6 @@ fn up_to_in<E>(
   var found = List<(Int, Int)>(), at = part.start
   while at < part.end {
     invariant part.start <= at
-    invariant every run: Run {
-      if is_inside(part, run) and run.is_read_by(amounts_in) { are_in(found, run) }
-    }
 
     next = at + min(batch_size, part.end - at)
     keep_up_to(last, at, read_batch(at, next, amounts_in), edit found)
@@ -234,12 +221,6 @@ fn keep_up_to(last: Place, start: Int, batch: [Int], edit found: List<(Int, Int)
   }
 
   for k, amount in batch {
-    invariant every run: Run {
-      if run.has_batch(start, start + batch.size, batch) and are_in(old found, run) {
-        are_in(found, run)
-      }
-    }
-
     if not is_ahead((last.offset, last.amount), (start + k, amount)) {
       found.push((start + k, amount))
     }

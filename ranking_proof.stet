@@ -42,25 +42,7 @@ proof fn part_joins(counted: Census, number: Int, level: Int) {
         and total_above(late, loss) == total_above(early, loss) + counts.above_total
         and count_ties(late, loss) == count_ties(early, loss) + counts.ties
     }
-  } by {
-    prove counted.parts[number].is_of(run, counted.losses)
-    ranges_join(
-      run.amounts,
-      counted.bounds[number],
-      counted.bounds[number + 1],
-      counted.losses[level],
-    )
   }
-}
-
-proof fn ranges_join(all: [Int], start: Int, end: Int, loss: Int) {
-  require 0 <= start <= end <= all.size
-  claim count_above(all[..end], loss)
-    == count_above(all[..start], loss) + count_above(all[start..end], loss)
-  claim total_above(all[..end], loss)
-    == total_above(all[..start], loss) + total_above(all[start..end], loss)
-  claim count_ties(all[..end], loss)
-    == count_ties(all[..start], loss) + count_ties(all[start..end], loss)
 }
 
 proof fn above_includes_ties(all: [Int], less: Int, more: Int) {
@@ -75,13 +57,7 @@ proof fn ranks_follow_order(run: Run, a: Int, b: Int) {
   claim 1 <= run.rank_of(a) < run.rank_of(b)
 
   all = run.amounts
-  ranges_join(all, a, a + 1, all[a])
-  if all[a] == all[b] {
-    ranges_join(all, a + 1, b, all[a])
-  } else {
-    ranges_join(all, a + 1, all.size, all[a])
-    above_includes_ties(all, all[b], all[a])
-  }
+  if all[a] > all[b] { above_includes_ties(all, all[b], all[a]) }
 }
 
 spec fn are_in_order(trials: [(Int, Int)], run: Run) -> Bool {
@@ -104,7 +80,6 @@ proof fn has_no_gap(trials: [(Int, Int)], run: Run) {
   require run.rank_of(trials[trials.size - 1].0) == trials.size
   claim starts_ranking(trials, run)
 
-  prove run.rank_of(trials[0].0) >= 1
   prove every k in 0..trials.size { run.rank_of(trials[k].0) == k + 1 } by {
     ranks_spread(trials, run, 0, k)
     ranks_spread(trials, run, k, trials.size - 1)
