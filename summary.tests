@@ -127,3 +127,45 @@ test "so does a run that's empty, or starts or ends outside the indexes" {
 }
 
 test "so does a negative number of worst trials" { expect panics(10, [], -1, 0) }
+
+// An amount's closure can't count its own calls, but a test can see those of a port.
+port Reads {
+  note(start: Int, end: Int) pure -> Bool
+}
+
+type NoReader {}
+
+NoReader is Reads {
+  fn note(self, _start: Int, _end: Int) -> Bool { true }
+}
+
+// These are the worst cases. Each period's loss has a window of its own, which leaves `bits` to be
+// settled, and every trial is among the worst.
+test "a trial runs as often as README.md says, at most" with Reads = NoReader {} {
+  (count, bits, periods, most_kept, runs) = each(
+    (32, 51, 7, 32, 1),
+    (32, 15, 7, 0, 2 + 3),
+    (32, 51, 7, 0, 5 + 3),
+    (300_000, 51, 2000, 0, 8 + 3),
+  )
+
+  request = Request {
+    first: 0,
+    count,
+    periods: List.filled_by(periods, k => k + 1),
+    worst: count,
+    most_kept,
+  }
+
+  _ = request.answer((start, end) => {
+    expect Reads.note(start, end)
+    List.filled_by(end - start, k => (2048 + min(count / (start + k + 1), 2047)) << bits)
+  })
+
+  var counts = List.filled(count, 0)
+  for call in Reads.note.calls {
+    for offset in call.args.start..call.args.end { counts[offset] += 1 }
+  }
+
+  expect counts.max() == runs
+}
