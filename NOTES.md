@@ -30,10 +30,7 @@ None.
 - A refused table reports the first problem in the order of its weights.
 - A negative count or index, a run that would pass index 2^63 - 1, and `below` with a limit under 1
   are the caller's mistakes, and panic.
-- So are an empty summary, a period under 1 or over the count, and a negative number of worst trials.
 - A summary's means and standard error are within one part in 10^12 of the true values, even for huge
   amounts that are nearly equal. Equal amounts have a standard error of exactly 0.
 - On four cores, a summary of a billion of the demo's storms, with four periods and the 100 worst,
   takes at most six times as long as their total, and under 256 MB.
-- The demo's `--tail` rounds money down to cents. It leaves out the standard error of one storm, and
-  any period that's longer than the run.

@@ -39,6 +39,7 @@ fn main() {
 | `stream.raw_at(index, position)` | Returns one raw value directly. |
 | `stream.total(count, amount, first: 0)` | Runs trials on all cores, and adds their whole numbers in an i128, which can't overflow. |
 | `stream.fold(count, empty, add, join, first: 0)` | The same for a tally of your own, such as a histogram. |
+| `stream.summarize(count, amount, periods, worst, first: 0)` | Like `total`, with the mean's standard error, a tail for each return period, and the worst trials. |
 | `trial.raw()` | Draws 64 random bits. |
 | `trial.uniform()` | Draws a number that's at least 0 and less than 1. |
 | `trial.below(limit)` | Draws a whole number from 0 to `limit - 1`, with no bias. |
@@ -48,6 +49,58 @@ fn main() {
 | `WeightedTable.new(weights)` | Prepares a table. It fails if a weight is negative, or the total isn't from 1 to 2^63 - 1. |
 
 A copy of a trial repeats the original's draws, so pass a trial to a helper with `edit`.
+
+## Summaries
+This prices whole years, each with a drawn number of storms. It uses `damage` from above.
+
+```stet
+fn year_damage(edit trial: Trial, storm_counts: WeightedTable, sizes: WeightedTable) -> Int {
+  var cents = 0
+  for _ in 0..trial.choose(storm_counts) { cents += damage(edit trial, sizes) }
+  cents
+}
+
+fn main() {
+  storm_counts = WeightedTable.new([37, 37, 18, 6, 2])  // the odds of 0 to 4 storms in a year
+  sizes = WeightedTable.new([80, 17, 3])
+  years = Stream.new(2027).summarize(
+    10_000_000,
+    (edit trial) => year_damage(edit trial, storm_counts, sizes),
+    periods: [10, 200, 1000],
+    worst: 3,
+  )
+
+  error = years.standard_error else panic("there's more than one year")
+  Console.print("A year costs {years.mean.to_fixed(0)} cents, give or take {error.to_fixed(0)}.")
+  for tail in years.tails {
+    Console.print("The 1-in-{tail.period} loss is {tail.loss} cents, in year {tail.index}.")
+  }
+
+  for year in years.worst { Console.print("Year {year.index} cost {year.amount} cents.") }
+}
+```
+
+In the ranking, larger amounts come first, and of equal amounts the lower index. Every index is the
+stream's own, so `stream.trial(index)` runs that trial again.
+
+| A Summary has | Which is |
+|-|-|
+| `count`, `total`, `mean` | The total is exact. |
+| `standard_error` | The sample standard deviation over the square root of the count, or none for one trial. |
+| `tails` | A Tail for each period, in your order. That's the first count / period trials of the ranking, rounded up. It has its `period`, `size`, exact `total` and `mean`, and its last trial's `loss` and `index`. |
+| `worst` | The first trials of the ranking, each with its `index` and `amount`. If you ask for more than there are, it has them all. |
+
+An empty run, a period under 1 or over the count, and a negative `worst` all panic.
+
+**How often a trial runs.** Never more than 11 times.
+- A run of up to 1,048,576 trials keeps its amounts, so each trial runs once. So it does if you ask for
+  no periods and no worst trials.
+- Otherwise, a search finds the amount at which each tail ends, and the last worst trial's. With up to
+  seven periods, it runs every trial at most twice if those amounts are under 2^27 in size, and at most
+  5 times for any. With more periods, it's at most 8 times.
+- Then every trial runs once more, for the exact sums.
+- Last, of the run's 1,024 parts, those where a tail or the worst trials end run again, and then those
+  that hold any of the worst trials. That's up to twice more, usually for only a few.
 
 ## The demo
 demo/ prices hail cover for a vineyard, with four draws a storm and made-up figures. This run takes
@@ -65,6 +118,16 @@ Worst storm      $399,998.82, at index 240,363,055
                  egg-sized hail on 100.00% of the ripening vines
 ```
 
+`--tail` adds these lines about the payouts, and takes about five times as long in all. It rounds money
+down to cents, and leaves out whatever the run is too short for.
+
+```text
+Standard error   $1.06
+1-in-10 loss     $42,180.84, at index 659,410,762, with a tail mean of $97,309.33
+1-in-200 loss    $213,048.36, at index 131,620,574, with a tail mean of $239,075.85
+1-in-1,000 loss  $250,000.00, at index 432,125,843, with a tail mean of $250,000.00
+```
+
 ## Speed and memory
 bench/ times an insurer's pricing run: `stet build bench/main.stet -o tmp/bench && tmp/bench`. These
 are the best times on four cores of a shared Xeon server with AVX-512, which takes up to twice as long
@@ -80,6 +143,10 @@ when it's busy. The peak memory is about 125 MB.
   Your `stet build` always uses the vectors, so on other processors only a release has its full speed.
 - A fold copies and joins its tally 1,024 times, and each core holds about ten copies at most.
   Those wait on the heap, so a tally may be a large array.
+- A summary of a billion storms, with four periods and the 100 worst, takes about 4.3 times as long as
+  their total, and about 60 MB. Its search uses up to 32 cores.
+- However long the run, a summary needs about 100 MB at most, plus 100 KB for each period and 100 bytes
+  for each worst trial.
 - A failure stops only its own part of a run. The rest still run, and a panic there stops the program.
 - A trial takes about 350 bytes. To keep many, keep their indexes and positions.
 
@@ -100,14 +167,21 @@ when it's busy. The peak memory is about 125 MB.
   for tallies of floats and the other types that this project folds. The code is the same for any
   type.
 
+**Summaries**
+- A summary's count, total, tails and worst trials have exactly the whole numbers that come from
+  running each trial alone and ranking them. That covers each tail's period, size, total, loss and
+  index, and each worst trial's index and amount.
+- Two steps of that are checked on every call, and a bug in them would panic: that the search found the
+  right losses, and that the worst trials are all there and in order. That they pass is only tested.
+
 **Tables**
 - Each outcome gets its exact share of the 2^64 raw values, rounded up or down. A choice is always an
   index into the weights, and never one whose weight is 0.
 - Preparing a table always ends and never panics, if there's enough memory. It's refused only for the
   reasons above, and the reason that it gives is true.
 
-The compiler also checks that no draw allocates in native code, and that the closures given to `total`
-and `fold` change nothing but their own trial and tally.
+The compiler also checks that no draw allocates in native code, and that the closures given to a run
+change nothing but their own trial and tally.
 
 ### Where the proofs stop
 - The claims about runs are for any closure that can't tell a run's trial from a lone one. Yours
@@ -118,6 +192,8 @@ and `fold` change nothing but their own trial and tally.
   doesn't matter.
 - They're about runs that succeed. Nothing is proved about which failure a run reports, or that it
   doesn't panic.
+- Nothing is proved about a summary's means, its standard error, its memory or how often it runs a
+  trial.
 - `below` and `normal` retry until they accept a value, which isn't proved to happen.
 - No proof says that the numbers look random, or which numbers a seed gives.
 
@@ -125,9 +201,14 @@ and `fold` change nothing but their own trial and tally.
 - The demo's report, a tally of floats and a failing run's failure are the same on real threads, with
   1, 2, 3, 4, 7 or 16 cores allowed. The floats and the benchmark's answers are those of the untuned
   package.
+- Summaries match a plain sort, on ties, negative and extreme amounts, and runs of 2.5 million trials
+  with 2,000 periods. Their floats have the same bits on 1, 3 or 16 cores, and are within one part in
+  10^12 of a plain version's. A summary's sums are whole numbers until its last step, so no order of
+  adding can matter.
+- A summary runs a trial as often as is said above, in the worst cases.
 - A fold has enough stack for an 8 MiB array or record as its tally.
-- A run that fails reports its lowest failing trial. One that's empty, ends at the last index or adds
-  up to more than an Int holds doesn't panic.
+- A run that fails reports its lowest failing trial. One that ends at the last index or adds up to
+  more than an Int holds doesn't panic, and nor does an empty total or fold.
 - Philox gives its published answers, and a seed gives the numbers that were recorded for it. Children,
   raw values and the spare values for retries match a plain version, at large indexes and positions
   too.
@@ -136,6 +217,9 @@ and `fold` change nothing but their own trial and tally.
   cover `below`, and look for links between neighboring seeds, streams, trials and positions. A child's
   key has 128 random bits, so two streams could match by chance, at odds of about 2^-128 a pair.
 
-The ranges of indexes, counts and limits are checked at run time, and so is overflow in a total. The
-times and the memory were measured by hand, and no test would notice if they got worse, or if a run
-stopped using several cores.
+The ranges of indexes, counts and limits are checked at run time, and so is overflow in a total.
+
+`slow/run.sh` needs a quiet machine and about a minute, so it isn't among the routine tests. It fails if
+a total, a fold or any pass of a summary stops keeping its cores busy, or if the summary of a billion
+storms is wrong, takes over six times as long as their total, or takes 256 MB. The other times and
+memory were measured by hand, and no test would notice if they got worse.
