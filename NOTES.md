@@ -18,6 +18,8 @@ None.
 9. My whole summary is the same, bit for bit, on any number of cores.
 10. For the same periods and number of worst trials, a summary's memory has a bound, whatever the
     count and the amounts.
+11. Counts have the Poisson odds at every rate from 0 to 1,000,000, the rare high counts too, apart
+    from rounding in the arithmetic. A rate of 0 always gives 0.
 
 ## Other rules
 - A position in a stream is a trial's index and a position in that trial.
@@ -29,8 +31,10 @@ None.
   needn't stop early, so if a later trial panics or never ends, the run may too.
 - A refused table reports the first problem in the order of its weights.
 - A negative count or index, a run that would pass index 2^63 - 1, and `below` with a limit under 1
-  are the caller's mistakes, and panic.
+  are the caller's mistakes, and panic. So is a Poisson rate that's under 0, over 1,000,000 or not a
+  number. A rate of -0.0 is 0.
 - A summary's means and standard error are within one part in 10^12 of the true values, even for huge
   amounts that are nearly equal. Equal amounts have a standard error of exactly 0.
 - On four cores, a summary of a billion of the demo's storms, with four periods and the 100 worst,
   takes at most six times as long as their total, and under 256 MB.
+- On four cores, a total of 100 million Poisson counts takes under five seconds, whatever the rates.
