@@ -24,6 +24,17 @@ pub fn fits_evenly(counts: [Int]) -> Bool {
 
 pub fn normal_odds_above(x: F64) -> F64 { (x / 2.0.sqrt()).erfc() / 2.0 }
 
+// This is e^-rate * rate^count / count!, for a rate above 0.
+pub fn poisson_odds(rate: F64, count: Int) -> F64 {
+  (F64(count) * rate.ln() - rate - F64(count + 1).ln_gamma()).exp()
+}
+
+// These were worked out to 40 digits by a separate program, in Python.
+expect poisson_odds(1.3, 0).is_near(0.2725317930340126, 1e-15)
+expect poisson_odds(1.3, 8).is_near(5.513704266544094e-5, 1e-18)
+expect poisson_odds(2500.0, 2650).is_near(9.395130256315782e-5, 1e-15)
+expect poisson_odds(1e6, 1_002_000).is_near(5.400894402150457e-5, 1e-12)
+
 expect normal_odds_above(1.959964).is_near(0.025, 1e-8)
 expect fits_evenly([1020, 985, 1031, 964])
 expect not fits_evenly([1150, 985, 1031, 834])
