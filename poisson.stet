@@ -1,6 +1,26 @@
-// Turns random bits into a Poisson count.
+// Turns random bits into a Poisson count. A low rate searches the odds from 0 up. That takes a step
+// for each count, so a higher rate picks points under a hat until one is also under the odds.
+//
+// Changing any number here would change the counts that a seed gives.
 
+import ./philox { Block }
 import ./uniform
+
+// Returns the count for any value. `spares` has to give fresh bits for each attempt.
+pub fn draw(rate: F64, first_value: u64, spares: fn(u64) -> Block) -> Int {
+  var value = first_value, attempt: u64 = 0
+  loop {
+    if rate < least_hat_rate and search(rate, value) is some(count) { return count }
+    words = spares(attempt)
+    attempt += 1
+
+    if rate >= least_hat_rate and Hat.new(rate).attempt(value, words[0]) is some(count) {
+      return count
+    }
+
+    value = words[1]
+  }
+}
 
 // Lays the odds of 0, 1, 2 and so on end to end, and finds the count that the value lands on.
 // Rounding can leave a few values past them all. Those give none, and not some far-off count.
@@ -15,4 +35,59 @@ fn search(rate: F64, value: u64) -> Int? {
   }
 
   count
+}
+
+// A curve that lies over every count's odds, from Hörmann, "The transformed rejection method for
+// generating Poisson random variables" (1993). An offset from -0.5 to 0.5 is stretched into a place
+// along it, and the count at that place is kept if a random height there is under the count's odds.
+type Hat {
+  rate: F64,
+  flare: F64,       // the paper's a, which stretches the tails
+  spread: F64,      // its b, which stretches the middle
+  area: F64,        // its 1 / alpha
+  sure_share: F64,  // its v_r: within `sure_offset`, this much of the height is under the odds
+}
+
+// The hat only fits from this rate up.
+const least_hat_rate = 10.0
+const sure_offset = 0.43
+
+// With the paper's constants alone, the hat dips under the odds by up to 0.6%, as at a rate of
+// 14.05, and the sure share rises as far over them, as at 29.66. This keeps both clear.
+const margin = 1.01
+
+inline fn Hat.new(rate: F64) -> Hat {
+  spread = 0.931 + 2.53 * rate.sqrt()
+  Hat {
+    rate,
+    flare: 0.02483 * spread - 0.059,
+    spread,
+    area: (1.1239 + 1.1328 / (spread - 3.4)) * margin,
+    sure_share: (0.9277 - 3.6224 / (spread - 2.0)) / (margin * margin),
+  }
+}
+
+// Makes one attempt at a count. The first value picks the place, and the second the height.
+inline fn Hat.attempt(self, first: u64, second: u64) -> Int? {
+  offset = uniform.fraction(first) - 0.5
+  count = try @place(offset).floor().to_int(low: 0)
+
+  // This is never 0, which would keep any count, however far off.
+  share = 1.0 - uniform.fraction(second)
+  if offset.abs() <= sure_offset and share <= @sure_share { return count }
+  if share * @height(offset) <= odds_of(@rate, F64(count)) { count } else { none }
+}
+
+inline fn Hat.place(self, offset: F64) -> F64 {
+  (2.0 * @flare / (0.5 - offset.abs()) + @spread) * offset + @rate + 0.43
+}
+
+// The hat is lower where `place` moves faster, so this divides by its slope.
+inline fn Hat.height(self, offset: F64) -> F64 {
+  to_edge = 0.5 - offset.abs()
+  @area / (@flare / (to_edge * to_edge) + @spread)
+}
+
+fn odds_of(rate: F64, count: F64) -> F64 {
+  (count * rate.ln() - rate - (count + 1.0).ln_gamma()).exp()
 }
