@@ -13,6 +13,7 @@ import ./amounts
 import ./forecast { Forecast, most_blocks }
 import ./parts
 import ./philox { Block, Group, Key, group_size }
+import ./poisson
 import ./summary
 import ./uniform
 import ./weighted
@@ -462,6 +463,30 @@ spec fn Stream.normal_at(self, index: TrialIndex, position: u64) -> F64 {
 
 fn Stream.slow_normal(self, index: TrialIndex, position: u64, value: u64) -> F64 {
   ziggurat.normal(value, attempt => @spares(index, position, attempt))
+}
+
+// Draws a Poisson count, such as a year's number of storms when they average `rate` a year. The
+// chance of the count k is e^-rate * rate^k / k!.
+pub inline fn Trial.poisson(edit self, rate: F64) -> Int {
+  require 0.0 <= rate <= 1_000_000.0
+  claim result == @stream.poisson_at(@index, old @position, rate)
+  claim result >= 0
+  claim if rate == 0.0 { result == 0 }
+  claim @is_one_step_after(old self)
+  claim never allocates
+
+  position = @position
+  value = @raw()
+  @stream.poisson_from(@index, position, value, rate)
+}
+
+// What `poisson` draws at this position.
+spec fn Stream.poisson_at(self, index: TrialIndex, position: u64, rate: F64) -> Int {
+  @poisson_from(index, position, @raw_at(index, position), rate)
+}
+
+fn Stream.poisson_from(self, index: TrialIndex, position: u64, value: u64, rate: F64) -> Int {
+  poisson.draw(rate, value, attempt => @spares(index, position, attempt))
 }
 
 // Draws an index into the weights that the table was made from, in constant time.

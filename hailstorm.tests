@@ -176,6 +176,36 @@ test "a normal draw's spare values are those of its own trial and position" {
   expect slow_normals > 5
 }
 
+test "a Poisson count takes one position, and its spare values are its own" (
+  seed: u64,
+  index: TrialIndex,
+  start: u64,
+) {
+  var trial = Stream.new(seed).trial(index)
+  trial.jump_to(start)
+  for step, rate in [1.3, 0.0, 10.0, 1e6, 0.0001, 2500.0, 9.99, 14.05] {
+    position = start +% u64(step)
+    value = plain_raw(seed, [], index, position)
+    expect trial.poisson(rate)
+      == poisson.draw(rate, value, attempt => plain_spares(seed, index, position, attempt))
+    expect trial.position == position +% 1
+  }
+}
+
+fn lone_count(rate: F64, index: TrialIndex = 0) -> Int {
+  var trial = Stream.new(2027).trial(index)
+  trial.poisson(rate)
+}
+
+// The first rate is spread over the allowed exponents, and the second over the allowed range.
+test "any allowed rate gives a count that's near it" (bits: u64, index: TrialIndex) {
+  for rate in [F64.from_bits(bits % (1e6.bits() + 1)), 1e6 * uniform.fraction(bits)] {
+    expect F64(lone_count(rate, index)).is_near(rate, 10.0 + 10.0 * rate.sqrt())
+  }
+}
+
+expect lone_count(0.0) == 0 and lone_count(-0.0) == 0
+
 type Neighbor = seed | child | parent | trial | position
 
 test "a draw says nothing about its neighbor's" {
@@ -262,7 +292,14 @@ test "choices that look ahead to the next trial are those of a lone trial" {
 
 // A quarter of the values are rejected below this limit, so the spare values are compared too.
 fn draw_each_kind(edit trial: Trial) -> List<u64> {
-  [trial.uniform().bits(), u64(trial.below(3 << 61)), trial.normal().bits(), trial.raw()]
+  [
+    trial.uniform().bits(),
+    u64(trial.below(3 << 61)),
+    trial.normal().bits(),
+    trial.raw(),
+    u64(trial.poisson(1.3)),
+    u64(trial.poisson(14.05)),
+  ]
 }
 
 test "every kind of draw in a run is that of a lone trial that jumps there" {
@@ -504,6 +541,12 @@ test "a negative index panics, and so does a limit under 1" {
   })
 }
 
+test "a rate that's under 0, over 1,000,000 or not a number panics" {
+  infinity = F64.infinity()
+  rate = each(-0.001, 1_000_000.5, infinity, F64.nan(), -infinity, -5e-324, 1e6.nextafter(infinity))
+  expect panics(() => lone_count(rate))
+}
+
 // Users keep seeds in place of results, so these must never change. They were worked out by a
 // separate program, in Python.
 test "a seed gives the numbers that it always has" {
@@ -519,6 +562,21 @@ test "a seed gives the numbers that it always has" {
   expect 749_780_722 == stream.total(100_000, (edit trial) => {
     (trial.normal() * 1e6).to_int() else panic("not finite")
   })
+}
+
+// So were these, with 30 digits and no shortcut for a point that's sure to be kept.
+test "a seed gives the Poisson counts that it always has" {
+  (rate, checksum) = each(
+    (1.3, 65_543_922),
+    (9.99, 501_248_794),
+    (10.0, 503_324_385),
+    (29.66, 1_486_284_298),
+    (2_500.0, 125_014_149_396),
+    (1_000_000.0, 49_995_470_082_879),
+  )
+
+  stream = Stream.new(2027).child(3)
+  expect stream.total(10_000, (edit trial) => trial.poisson(rate) * trial.index) == checksum
 }
 
 // These were recorded from this package, since they depend on the last bits of its ziggurat and on
