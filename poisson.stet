@@ -6,8 +6,14 @@
 import ./philox { Block }
 import ./uniform
 
+// Under this rate, the odds of 0 round to 1.
+const negligible_rate = 1e-17
+
 // Returns the count for any value. `spares` has to give fresh bits for each attempt.
 pub fn draw(rate: F64, first_value: u64, spares: fn(u64) -> Block) -> Int {
+  // Arithmetic on such a rate can reach subnormal numbers, which take ten times as long.
+  if rate < negligible_rate { return 0 }
+
   var value = first_value, attempt: u64 = 0
   loop {
     if rate < least_hat_rate and search(rate, value) is some(count) { return count }

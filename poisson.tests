@@ -34,6 +34,9 @@ test "a search at a rate of 0 gives 0" (value: u64) {
   expect search(0.0, value) == 0 and search(-0.0, ~value) == 0
 }
 
+// So skipping the search under this rate changes no count.
+expect search(negligible_rate, u64.max_value()) == 0
+
 // The share of the values that fall before this count's place.
 fn Hat.share_below(self, count: Int) -> F64 {
   share_where(value => @place(uniform.fraction(value) - 0.5) < F64(count))

@@ -6,7 +6,7 @@ work=$(mktemp -d)
 trap 'rm -r "$work"' EXIT
 cores=$(getconf _NPROCESSORS_ONLN)
 
-for check in busy_cores billion; do
+for check in busy_cores billion count_times; do
   stet build "slow/$check.stet" -o "$work/$check" --quiet
   STET_CORES=$((cores < 4 ? cores : 4)) "$work/$check"
 done
