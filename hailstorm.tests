@@ -183,7 +183,7 @@ test "a Poisson count takes one position, and its spare values are its own" (
 ) {
   var trial = Stream.new(seed).trial(index)
   trial.jump_to(start)
-  for step, rate in [1.3, 0.0, 10.0, 1e6, 0.0001, 2500.0, 9.99, 14.05] {
+  for step, rate in [1.3, 0.0, 30.0, 1e6, 0.0001, 2500.0, 29.99, 47.3] {
     position = start +% u64(step)
     value = plain_raw(seed, [], index, position)
     expect trial.poisson(rate)
@@ -298,7 +298,7 @@ fn draw_each_kind(edit trial: Trial) -> List<u64> {
     trial.normal().bits(),
     trial.raw(),
     u64(trial.poisson(1.3)),
-    u64(trial.poisson(14.05)),
+    u64(trial.poisson(47.3)),
   ]
 }
 
@@ -569,8 +569,10 @@ test "a seed gives the Poisson counts that it always has" {
   (rate, checksum) = each(
     (1.3, 65_543_922),
     (9.99, 501_248_794),
-    (10.0, 503_324_385),
-    (29.66, 1_486_284_298),
+    (10.0, 501_688_494),
+    (29.66, 1_485_825_900),
+    (30.0, 1_504_331_457),
+    (47.3, 2_368_301_873),
     (2_500.0, 125_014_149_396),
     (1_000_000.0, 49_995_470_082_879),
   )

@@ -54,12 +54,12 @@ type Hat {
   sure_share: F64,  // its v_r: within `sure_offset`, this much of the height is under the odds
 }
 
-// The hat only fits from this rate up.
-const least_hat_rate = 10.0
+// The hat fits from a rate of 10 up, but a search is quicker until this one.
+const least_hat_rate = 30.0
 const sure_offset = 0.43
 
-// With the paper's constants alone, the hat dips under the odds by up to 0.6%, as at a rate of
-// 14.05, and the sure share rises as far over them, as at 29.66. This keeps both clear.
+// With the paper's constants alone, the hat dips under the odds by 0.4% at a rate of 30.185, and
+// the sure share rises 0.6% over them at 30.86. This keeps both clear.
 const margin = 1.01
 
 inline fn Hat.new(rate: F64) -> Hat {

@@ -19,15 +19,30 @@ fn searched_share_below(rate: F64, count: Int) -> F64 {
 
 // This measures the odds, and doesn't sample them, so it covers counts that no run would meet.
 test "a search gives each count its share of the values, and refuses almost none" {
-  rate = each(5e-324, 1e-17, 1e-13, 1e-7, 0.0001, 0.5, 1.0, 1.3, 4.0, 7.77, 9.999999)
-  for count in 0..60 {
+  rate = each(
+    5e-324,
+    1e-17,
+    1e-13,
+    1e-7,
+    0.0001,
+    0.5,
+    1.0,
+    1.3,
+    4.0,
+    7.77,
+    9.999999,
+    14.05,
+    29.66,
+    29.999999,
+  )
+  for count in 0..100 {
     share = searched_share_below(rate, count + 1) - searched_share_below(rate, count)
     odds = poisson_odds(rate, count)
     expect share.is_near(odds, 3e-16 + 1e-13 * odds)
     if odds < 1e-17 { expect share == 0.0 }
   }
 
-  expect searched_share_below(rate, 60).is_near(1.0, 2e-15)
+  expect searched_share_below(rate, 100).is_near(1.0, 2e-15)
 }
 
 test "a search at a rate of 0 gives 0" (value: u64) {
@@ -90,7 +105,7 @@ fn Hat.kept_share(self, count: Int) -> F64 {
 
 // The tolerance is for the midpoint rule.
 test "attempts keep each count in proportion to its odds, however rare it is" {
-  rate = each(10.0, 14.05, 29.66, 2500.0, 1e6)
+  rate = each(30.0, 30.185, 30.86, 2500.0, 1e6)
   hat = Hat.new(rate)
   for count in counts_around(rate) {
     odds = poisson_odds(rate, count)
@@ -100,7 +115,7 @@ test "attempts keep each count in proportion to its odds, however rare it is" {
 
 // Together these two settle the odds, with no use of their formula.
 test "each count's odds follow from the last one's, and they add up to 1" {
-  rate = each(10.0, 14.05, 2500.0, 999_999.5, 1e6)
+  rate = each(30.0, 30.185, 2500.0, 999_999.5, 1e6)
   counts = counts_around(rate)
   var sum = 0.0
   for count in counts[0]..=counts[counts.size - 1] {
@@ -113,7 +128,7 @@ test "each count's odds follow from the last one's, and they add up to 1" {
 }
 
 test "extreme bits never give a count that's far off" {
-  rate = each(5e-324, 1e-10, 0.0001, 1.3, 4.0, 9.999999, 10.0, 2500.0, 1e6)
+  rate = each(5e-324, 1e-10, 0.0001, 1.3, 4.0, 9.999999, 10.0, 29.999999, 30.0, 2500.0, 1e6)
   extremes = [u64(0), 1 << 11, 1 << 63, u64.max_value() - (1 << 40), u64.max_value()]
   words = [each(extremes), each(extremes), 0, 0]
   count = draw(rate, each(extremes), attempt => {
