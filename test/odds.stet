@@ -63,12 +63,31 @@ fn choices_fit(stream: Stream) -> Bool {
   fits("weighted choices", counts, bin => F64(weights[bin]) / total)
 }
 
+// Each count from `low` to `high` has a bin, and the two at the ends also take what's beyond.
+fn poisson_counts_fit(stream: Stream, rate: F64, low: Int, high: Int) -> Bool {
+  counts = count_bins(stream, high - low + 1, (edit trial) => {
+    trial.poisson(rate).clamp(low, high) - low
+  })
+
+  var odds = List.filled(counts.size, 0.0)
+  for count in 0..2 * high {
+    log_odds = F64(count) * rate.ln() - rate - F64(count + 1).ln_gamma()
+    odds[count.clamp(low, high) - low] += log_odds.exp()
+  }
+
+  fits("Poisson counts at a rate of {rate}", counts, bin => odds[bin])
+}
+
 fn main() -> u8 {
   root = Stream.new(1)
   results = [
     uniform_pairs_fit(root.child(0)),
     normals_fit(root.child(1)),
     choices_fit(root.child(2)),
+    poisson_counts_fit(root.child(3), 1.3, 0, 11),
+    poisson_counts_fit(root.child(4), 29.99, 6, 62),
+    poisson_counts_fit(root.child(5), 30.86, 7, 63),
+    poisson_counts_fit(root.child(6), 1e6, 996_000, 1_004_000),
   ]
   if results.has(false) { 1 } else { 0 }
 }
