@@ -18,15 +18,17 @@ pub fn draws_depend_only_on_the_place(
   edit a: Trial,
   edit b: Trial,
   limit: Int,
+  rate: F64,
   choices: WeightedTable,
 ) -> Bool {
-  require limit > 0
+  require limit > 0, 0.0 <= rate <= 1_000_000.0
   claim if old (a.stream == b.stream and a.index == b.index and a.position == b.position) { result }
 
   a.raw() == b.raw()
     and a.uniform().bits() == b.uniform().bits()
     and a.below(limit) == b.below(limit)
     and a.normal().bits() == b.normal().bits()
+    and a.poisson(rate) == b.poisson(rate)
     and a.choose(choices) == b.choose(choices)
 }
 
@@ -37,7 +39,7 @@ fn storm(edit trial: Trial) -> Int {
   var bits = trial.raw() ^ trial.uniform().bits()
   trial.jump_to(bits ^ trial.position)
   bits ^= trial.normal().bits() ^ trial.stream.raw_at(trial.index, 7)
-  Int.wrap(bits) ^ trial.below(1000) ^ trial.choose(sizes)
+  Int.wrap(bits) ^ trial.below(1000) ^ trial.poisson(1.3) ^ trial.choose(sizes)
 }
 
 // A real closure meets the condition in `total`'s claim. A draw that rejects values isn't proved to
