@@ -44,6 +44,7 @@ fn main() {
 | `trial.uniform()` | Draws a number that's at least 0 and less than 1. |
 | `trial.below(limit)` | Draws a whole number from 0 to `limit - 1`, with no bias. |
 | `trial.normal()` | Draws from the standard normal distribution, by a ziggurat. |
+| `trial.poisson(rate)` | Draws a Poisson count, such as a year's number of storms, for any rate from 0 to 1,000,000. The rate may differ on every call. Any other rate panics. |
 | `trial.choose(choices)` | Draws an index from a WeightedTable in constant time, by the alias method. |
 | `trial.jump_to(position)` | Moves forward or back in constant time. Every kind of draw takes exactly one position. |
 | `WeightedTable.new(weights)` | Prepares a table. It fails if a weight is negative, or the total isn't from 1 to 2^63 - 1. |
@@ -54,18 +55,19 @@ A copy of a trial repeats the original's draws, so pass a trial to a helper with
 This prices whole years, each with a drawn number of storms. It uses `damage` from above.
 
 ```stet
-fn year_damage(edit trial: Trial, storm_counts: WeightedTable, sizes: WeightedTable) -> Int {
+const storms_a_year = 1.3
+
+fn year_damage(edit trial: Trial, sizes: WeightedTable) -> Int {
   var cents = 0
-  for _ in 0..trial.choose(storm_counts) { cents += damage(edit trial, sizes) }
+  for _ in 0..trial.poisson(storms_a_year) { cents += damage(edit trial, sizes) }
   cents
 }
 
 fn main() {
-  storm_counts = WeightedTable.new([37, 37, 18, 6, 2])  // the odds of 0 to 4 storms in a year
   sizes = WeightedTable.new([80, 17, 3])
   years = Stream.new(2027).summarize(
     10_000_000,
-    (edit trial) => year_damage(edit trial, storm_counts, sizes),
+    (edit trial) => year_damage(edit trial, sizes),
     periods: [10, 200, 1000],
     worst: 3,
   )
@@ -141,6 +143,9 @@ when it's busy. The peak memory is about 125 MB.
 
 - A run makes its trials' first values 32 trials at a time, in vectors if the processor has AVX-512.
   Your `stet build` always uses the vectors, so on other processors only a release has its full speed.
+- A total of 100 million Poisson counts takes about 1.3 s at a rate of 1.3, and about 2.7 s at the
+  slowest rates, which are near 30. Under 30 a draw searches the odds from 0 up, and from there on it
+  uses Hörmann's transformed rejection.
 - A fold copies and joins its tally 1,024 times, and each core holds about ten copies at most.
   Those wait on the heap, so a tally may be a large array.
 - A summary of a billion storms, with four periods and the 100 worst, takes about 4.3 times as long as
@@ -152,12 +157,13 @@ when it's busy. The peak memory is about 125 MB.
 
 ## What's proved
 **Draws**
-- Every draw depends only on the stream, the trial's index and the position, and on its limit or
-  table. So it's the same after a jump as after stepping, whatever was drawn before, and whether its
+- Every draw depends only on the stream, the trial's index and the position, and on its limit, rate
+  or table. So it's the same after a jump as after stepping, whatever was drawn before, and whether its
   value is made in advance for a run, in vectors or by itself.
 - Every draw moves on by exactly one position, and stays in its stream and trial.
 - `uniform` and `below` stay in their ranges. Of the raw values that `below` keeps, each answer has
   the same number. That it retries with fresh ones is only tested.
+- A Poisson count is never negative, and a rate of 0 gives 0. Its odds are only tested.
 
 **Runs**
 - A total is the sum of its trials' amounts, each counted once, and each what that trial gives when
@@ -194,7 +200,7 @@ change nothing but their own trial and tally.
   doesn't panic.
 - Nothing is proved about a summary's means, its standard error, its memory or how often it runs a
   trial.
-- `below` and `normal` retry until they accept a value, which isn't proved to happen.
+- `below`, `normal` and `poisson` retry until they accept a value, which isn't proved to happen.
 - No proof says that the numbers look random, or which numbers a seed gives.
 
 ## What's only tested
@@ -216,10 +222,15 @@ change nothing but their own trial and tally.
 - Uniform, normal and weighted draws pass chi-squared tests of 200 million trials each. Smaller ones
   cover `below`, and look for links between neighboring seeds, streams, trials and positions. A child's
   key has 128 random bits, so two streams could match by chance, at odds of about 2^-128 a pair.
+- Poisson counts pass chi-squared tests of 200 million trials at rates of 1.3, 29.99, 30.86 and
+  1,000,000. Counts too rare to sample have their odds measured from the values that give them, at
+  chosen rates and down to odds of about 10^-15. A draw works with 53-bit fractions, so a count whose
+  odds are smaller than that may never come up.
 
-The ranges of indexes, counts and limits are checked at run time, and so is overflow in a total.
+The ranges of indexes, counts, limits and rates are checked at run time, and so is overflow in a total.
 
 `slow/run.sh` needs a quiet machine and about a minute, so it isn't among the routine tests. It fails if
 a total, a fold or any pass of a summary stops keeping its cores busy, or if the summary of a billion
-storms is wrong, takes over six times as long as their total, or takes 256 MB. The other times and
-memory were measured by hand, and no test would notice if they got worse.
+storms is wrong, takes over six times as long as their total, or takes 256 MB. It also fails if a total
+of 100 million Poisson counts takes five seconds, at any of 11 rates or at drawn ones. The other times
+and memory were measured by hand, and no test would notice if they got worse.
