@@ -161,47 +161,51 @@ when it's busy. The peak memory is about 125 MB.
   or table. So it's the same after a jump as after stepping, whatever was drawn before, and whether its
   value is made in advance for a run, in vectors or by itself.
 - Every draw moves on by exactly one position, and stays in its stream and trial.
-- `uniform` and `below` stay in their ranges. Of the raw values that `below` keeps, each answer has
-  the same number. That it retries with fresh ones is only tested.
-- A Poisson count is never negative, and a rate of 0 gives 0. Its odds are only tested.
+- `uniform` and `below` stay in their ranges.
+- `below` favors no answer, since each comes from equally many raw values. It rejects the values that
+  are left over and tries again. That it then uses fresh ones is only tested.
+- A Poisson count is never negative, and a rate of 0 gives 0.
 
 **Runs**
 - A total is the sum of its trials' amounts, each counted once, and each what that trial gives when
   it's run alone. So two batches add up to the whole run.
-- A fold visits each trial of its range once, and no other. Its tally is, bit for bit, that of 1,024
-  parts that each add their trials in order, joined in pairs and then pairs of pairs. That's proved
-  for tallies of floats and the other types that this project folds. The code is the same for any
-  type.
+- A fold visits each trial of its range once, and no other.
+- A fold's tally is, bit for bit, that of 1,024 parts, joined in pairs and then pairs of pairs. Each
+  part starts from `empty` and adds its trials in order, so anything in `empty` counts 1,024 times.
+- The rules for folds are proved for a few types of tally, such as a float. Yours runs the same code.
 
 **Summaries**
 - A summary's count, total, tails and worst trials have exactly the whole numbers that come from
   running each trial alone and ranking them. That covers each tail's period, size, total, loss and
   index, and each worst trial's index and amount.
-- Two steps of that are checked on every call, and a bug in them would panic: that the search found the
-  right losses, and that the worst trials are all there and in order. That they pass is only tested.
+- That proof relies on checks that run on every call: that each tail's loss is right, that its last
+  trial was found, and that the worst trials are all there and in order. So a bug in finding those would
+  panic, and not give a wrong answer. That the checks pass is only tested.
 
 **Tables**
 - Each outcome gets its exact share of the 2^64 raw values, rounded up or down. A choice is always an
   index into the weights, and never one whose weight is 0.
-- Preparing a table always ends and never panics, if there's enough memory. It's refused only for the
-  reasons above, and the reason that it gives is true.
+- Preparing a table always ends and never panics, if there's enough memory. It's refused exactly when a
+  weight is negative or the total isn't from 1 to 2^63 - 1, and the reason that it gives is true.
 
 The compiler also checks that no draw allocates in native code, and that the closures given to a run
 change nothing but their own trial and tally.
 
 ### Where the proofs stop
-- The claims about runs are for any closure that can't tell a run's trial from a lone one. Yours
-  can't, since the two differ only in private fields that no draw depends on. That last step is proved
-  just for a sample closure that makes every kind of draw, and supposes that its lone trial ends.
-  plain.stet has the exact condition.
-- They assume that Stet's `parallel` gives a plain loop's result. That's why the number of cores
+- The odds of `uniform`, `normal` and `poisson` are only tested. So is that raw values look random,
+  which the odds of `below` and `choose` rest on.
+- No proof says which numbers a seed gives, or that different seeds, streams and trials give unrelated
+  ones.
+- The proofs about runs and summaries assume that your closure does the same with a trial in a run as
+  with that trial alone. It has to, since the two differ only in private fields that no draw depends on,
+  but that's proved for just one sample closure. plain.stet has the exact condition.
+- They also assume that Stet's `parallel` gives a plain loop's result. That's why the number of cores
   doesn't matter.
 - They're about runs that succeed. Nothing is proved about which failure a run reports, or that it
   doesn't panic.
 - Nothing is proved about a summary's means, its standard error, its memory or how often it runs a
   trial.
 - `below`, `normal` and `poisson` retry until they accept a value, which isn't proved to happen.
-- No proof says that the numbers look random, or which numbers a seed gives.
 
 ## What's only tested
 - The demo's report, a tally of floats and a failing run's failure are the same on real threads, with
