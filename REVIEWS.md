@@ -46,3 +46,49 @@ The library was called from a separate project that added it with `stet add`.
   demo from 1 storm to a billion. The benchmark's answers are those from before the Poisson ticket, and
   its times are within 5%.
 - **Not tried:** a processor without AVX-512.
+
+## 2027-01-07, a second review, at 53ea2a8
+I found no wrong number, and no panic on allowed input. The slow Poisson rates of the first review
+turn out to break the ticket's time limit, and not just a sentence in README.md.
+
+### Bugs
+1. **100 million Poisson counts can take over five seconds on four cores.** This is bug 1 above, seen
+   over the limit.
+   - Input: `Stream.new(2027).total(100_000_000, (edit trial) => trial.poisson(rate))`, with a rate of
+     720 from the command line. Also with `730.0 * (0.01 * trial.normal()).exp()` as the rate, and both
+     of its numbers from the command line.
+   - Right answer: under five seconds. The ticket says "whatever the rate", and NOTES.md agrees.
+   - What it did: the rate of 720 took 3.9 to 5.9 s, and was over five in 18 of 28 runs. The drawn
+     rates took 4.8 to 6.6 s, and were over in 25 of 27. `stet build` and `stet release` were alike.
+   - This Xeon was idle, but slower than README.md's, and its speed drifted. A rate of 1.3 took 1.3 to
+     2.0 s, and 700 took 2.3 to 3.2 s. slow/run.sh passed on it.
+   - Mending those rates alone leaves little room. `28.0 * (0.1 * trial.normal()).exp()` as the rate
+     took 3.8 to 5.3 s, and was over in 4 of 28 runs. The times for drawn rates include drawing them.
+
+### Known gaps, for the owner to decide
+- **A run uses just one core inside `tasks.isolated` or `cores.compute`,** with no warning. A total, a
+  fold and a summary that took 1.7 s together in `main` took 5.9 s there, with the same answers. That's
+  how Stet's `parallel` works, and `stet doc CORES` says the same of a server's request, which I didn't
+  try. But README.md says only that runs use all cores, and `tasks.isolated` is how a caller would
+  survive a trial's panic.
+
+### What I tried
+The library was called from a separate project, on what the first review left out.
+- **Other builds.** Trials made up to 29 mixed draws and jumps, at indexes across 2^32 and 2^53 and up
+  to the last. Totals, folds and summaries matched the lone trials' sum. They had the same bits in plain,
+  `--dev`, `--min`, `--no-avx512`, release, JavaScript and Wasm builds, and under valgrind, whose
+  processor has no AVX-512. A total that's worked out at build time matched too.
+- **Odds.** 20 billion normal draws fit in bins of 0.01. Their tails past 4.5 were 2.9 standard
+  deviations low, but 100 billion more from five other seeds fit, out to 6. Also fitting: `below` where
+  it rejects a quarter or a third of its values, six normals in a row, a stream with its children and
+  grandchildren, and a table of 65,537 weights, whose zeros never came up.
+- **Summaries.** Means and standard errors matched exact fractions in Python to 2 parts in 10^16, at
+  both ends of Int and on both sides of 1,048,576 trials. 100,000 periods over 100 million spread, capped,
+  equal or ordered amounts took under 6 s. Over a billion capped ones, a period for each of the 100,000
+  worst ranks took 30 s.
+- **Callers.** Runs agree from several tasks, from `cores.map` and in a canceled task. Trials that are
+  kept in a tally resume rightly, and a closure may replace its trial. Runs of 2^63 - 1 trials report
+  their lowest failure. A fold of 8 MB tallies kept to about ten copies a core. A closure with 200 inline
+  draws builds in 12 s.
+- **The demo,** with bad, repeated and extreme options, and one storm from each of 401 seeds.
+- **Not tried:** an ARM processor, or the speed of a real one without AVX-512.
