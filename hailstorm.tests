@@ -581,6 +581,22 @@ test "a seed gives the Poisson counts that it always has" {
   expect stream.total(10_000, (edit trial) => trial.poisson(rate) * trial.index) == checksum
 }
 
+// These are the owner's figures.
+expect List.filled_by(5, index => lone_count(720.0, index)) == [767, 729, 646, 719, 728]
+
+test "so it does where e^-rate is subnormal, and on both sides" {
+  (rate, total) = each(
+    (700.0, 7_001_182),
+    (708.5, 7_086_498),
+    (720.0, 7_201_481),
+    (745.2, 7_453_153),
+    (752.0, 7_521_177),
+    (760.0, 7_601_512),
+  )
+
+  expect Stream.new(2027).total(10_000, (edit trial) => trial.poisson(rate)) == total
+}
+
 // These were recorded from this package, since they depend on the last bits of its ziggurat and on
 // the order in which a table is dealt.
 test "normal draws and choices are the same to the last bit" {

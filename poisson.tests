@@ -52,6 +52,18 @@ test "a search at a rate of 0 gives 0" (value: u64) {
 // So skipping the search under this rate changes no count.
 expect search(negligible_rate, u64.max_value()) == 0
 
+// No sample of a seed's counts would meet a value that a search refuses.
+test "a search that refuses its value goes on with each spare block's second word" {
+  (rate, refused, kept) = (4.0, u64.max_value(), u64(1) << 63)
+  expect search(rate, refused) is none and search(rate, kept) == 4
+
+  last = each(u64(0), 1, 2)
+  expect 4 == draw(rate, refused, attempt => {
+    expect attempt <= last
+    [0, if attempt == last { kept } else { refused }, 0, 0]
+  })
+}
+
 // The share of the values that fall before this count's place.
 fn Hat.share_below(self, count: Int) -> F64 {
   share_where(value => @place(uniform.fraction(value) - 0.5) < F64(count))
