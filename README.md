@@ -233,8 +233,13 @@ change nothing but their own trial and tally.
 
 The ranges of indexes, counts, limits and rates are checked at run time, and so is overflow in a total.
 
-`slow/run.sh` needs a quiet machine and about a minute, so it isn't among the routine tests. It fails if
-a total, a fold or any pass of a summary stops keeping its cores busy, or if the summary of a billion
-storms is wrong, takes over six times as long as their total, or takes 256 MB. It also fails if a total
-of 100 million Poisson counts takes five seconds, at any of 11 rates or at drawn ones. The other times
-and memory were measured by hand, and no test would notice if they got worse.
+`slow/run.sh` needs a quiet machine and about two minutes, so it isn't among the routine tests. It fails
+if any of these happens. The other times and memory were measured by hand, and no test would notice if
+they got worse.
+- A total, a fold or any pass of a summary stops keeping its cores busy.
+- The summary of a billion storms is wrong, takes over six times as long as their total, or takes
+  256 MB.
+- A total of 100 million Poisson counts takes five seconds, at any of 12 rates or at drawn ones. Or one
+  at 720 or 740 takes a fifth longer than at 700, or one at drawn rates near 730 than near 2,500.
+- Any band of rates costs a fifth more than a rate between it and 30, where counts are slowest. That
+  check times all the allowed rates, in slices under 1% wide, so it could miss a much narrower band.

@@ -10,3 +10,6 @@ for check in busy_cores billion count_times; do
   stet build "slow/$check.stet" -o "$work/$check" --quiet
   STET_CORES=$((cores < 4 ? cores : 4)) "$work/$check"
 done
+
+stet build slow/count_bands.stet -o "$work/count_bands" --quiet
+STET_CORES=1 "$work/count_bands"
