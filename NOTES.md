@@ -38,3 +38,5 @@ None.
 - On four cores, a summary of a billion of the demo's storms, with four periods and the 100 worst,
   takes at most six times as long as their total, and under 256 MB.
 - On four cores, a total of 100 million Poisson counts takes under five seconds, whatever the rates.
+  That leaves out my own work in drawing a rate. No band of rates costs over a fifth more than its
+  neighbors.
