@@ -1,6 +1,8 @@
 // Checks the answers that would change with the order of the work. test/cores.sh runs this again
 // on other numbers of cores.
+import cores
 import hailstorm { Stream, Trial }
+import tasks
 
 data Refused { index: Int }
 
@@ -50,8 +52,22 @@ fn fails_at_lowest(stream: Stream, count: Int) -> Bool {
   failures == [lowest, lowest, lowest]
 }
 
+fn small_total(stream: Stream) -> i128 { stream.total(100_000, (edit trial) => trial.below(100)) }
+
+// The last two run on one core, however many there are. The figure is the owner's.
+fn totals_agree(stream: Stream) -> Bool {
+  small_total(stream) == 4_953_764
+    and tasks.isolated(() => small_total(stream)) == 4_953_764
+    and cores.compute(() => small_total(stream)) == 4_953_764
+}
+
 fn main() -> u8 {
   stream = Stream.new(2027)
+  if not totals_agree(stream) {
+    Log.line("a total is wrong in main, in an isolated task or on a helper thread")
+    return 1
+  }
+
   for (count, recorded) in float_tallies {
     found = float_tally(stream, count)
     if found != recorded {
