@@ -21,7 +21,7 @@ fn main() {
   sizes = WeightedTable.new([80, 17, 3])
   vineyard = Stream.new(2027).child(4)
 
-  // This runs on all cores.
+  // In `main`, this runs on all cores.
   total = vineyard.total(1_000_000, (edit trial) => damage(edit trial, sizes))
   Console.print("A million storms cost {total} cents.")
 
@@ -37,7 +37,7 @@ fn main() {
 | `stream.child(number)` | Makes an unrelated stream, which can be split again. |
 | `stream.trial(index)` | Starts that trial at position 0. |
 | `stream.raw_at(index, position)` | Returns one raw value directly. |
-| `stream.total(count, amount, first: 0)` | Runs trials on all cores, and adds their whole numbers in an i128, which can't overflow. |
+| `stream.total(count, amount, first: 0)` | Runs trials on all cores, [except in some places](#where-a-run-has-one-core), and adds their whole numbers in an i128, which can't overflow. |
 | `stream.fold(count, empty, add, join, first: 0)` | The same for a tally of your own, such as a histogram. |
 | `stream.summarize(count, amount, periods, worst, first: 0)` | Like `total`, with the mean's standard error, a tail for each return period, and the worst trials. |
 | `trial.raw()` | Draws 64 random bits. |
@@ -103,6 +103,57 @@ An empty run, a period under 1 or over the count, and a negative `worst` all pan
 - Then every trial runs once more, for the exact sums.
 - Last, of the run's 1,024 parts, those where a tail or the worst trials end run again, and then those
   that hold any of the worst trials. That's up to twice more, usually for only a few.
+
+## Where a run has one core
+A total, a fold or a summary uses all cores in `main` and in ordinary tasks. In these places it has just
+one, with the same answer and no warning:
+- inside `tasks.isolated`, which is how you survive a trial's panic
+- in a job on a helper thread, as in `cores.compute`
+- in a server's request or background work, or an item of `tasks.workers`
+- in `stet test`, in a build for JavaScript or Wasm, and when no other core is idle
+
+That's how Stet's parallel loops work (`stet doc CORES`). Its `cores.map` does get the cores in an
+isolated task, a server or a worker, but a package can't call that unless you trust it with all of your
+program's rights. So cut the run into batches, and call it yourself:
+
+```stet
+import cores
+import local/hailstorm { Stream }
+import tasks
+
+const batches = 64
+
+fn total_in_batches(stream: Stream, count: Int) -> i128 {
+  totals = cores.map(List.filled_by(batches, batch => batch), batch => {
+    first = count * batch / batches
+    end = count * (batch + 1) / batches
+    stream.total(end - first, (edit trial) => trial.below(100), first: first)
+  })
+
+  totals.sum()
+}
+
+fn main() -> u8 {
+  total = tasks.isolated(() => total_in_batches(Stream.new(2027), 100_000)) catch stop {
+    Log.line("the run was stopped: {stop}")
+    return 1
+  }
+
+  Console.print("The batches add up to {total}.")
+  0
+}
+```
+
+This prints:
+
+```text
+The batches add up to 4953764.
+```
+
+- A job on a helper thread can't call `cores.map`, so call `total_in_batches` in place of `cores.compute`.
+- Batches always add up to the whole run's total. For a fold, join their tallies in order. Floats may
+  then round differently from a single fold's, so keep the number of batches fixed.
+- A summary can't be put together from batches, so make it in `main` or an ordinary task to use all cores.
 
 ## The demo
 demo/ prices hail cover for a vineyard, with four draws a storm and made-up figures. This run takes
@@ -212,6 +263,8 @@ change nothing but their own trial and tally.
 - The demo's report, a tally of floats and a failing run's failure are the same on real threads, with
   1, 2, 3, 4, 7 or 16 cores allowed. The floats and the benchmark's answers are those of the untuned
   package.
+- A total is the same in `main`, in an isolated task and on a helper thread. This page's Stet examples
+  run in a project of their own, and print what's shown.
 - Summaries match a plain sort, on ties, negative and extreme amounts, and runs of 2.5 million trials
   with 2,000 periods. Their floats have the same bits on 1, 3 or 16 cores, and are within one part in
   10^12 of a plain version's. A summary's sums are whole numbers until its last step, so no order of
@@ -237,7 +290,8 @@ The ranges of indexes, counts, limits and rates are checked at run time, and so 
 `slow/run.sh` needs a quiet machine and about two minutes, so it isn't among the routine tests. It fails
 if any of these happens. The other times and memory were measured by hand, and no test would notice if
 they got worse.
-- A total, a fold or any pass of a summary stops keeping its cores busy.
+- A total, a fold or any pass of a summary stops keeping its cores busy, or the batches of the example
+  above do in their isolated task.
 - The summary of a billion storms is wrong, takes over six times as long as their total, or takes
   256 MB.
 - A total of 100 million Poisson counts takes five seconds, at any of 12 rates or at drawn ones. Or one

@@ -105,6 +105,9 @@ pub fn Stream.raw_at(self, index: TrialIndex, position: u64) -> u64 {
 // Runs `count` trials on all cores, from index `first` on, and adds up what `amount` returns for
 // them. No such sum can overflow an i128, so the totals of a run's batches always add up to the
 // run's.
+//
+// In some places, such as `tasks.isolated` and `cores.compute`, any kind of run has just one core.
+// README.md lists them, and shows how to use all cores there.
 pub inline fn Stream.total<E>(
   self,
   count: Int,
