@@ -413,6 +413,13 @@ fn spell_trial(edit text: Text, edit trial: Trial) { text.add(" {trial.index % 1
 
 fn spell_join(edit text: Text, take later: Text) { text = "({text} {later})" }
 
+// The figures are the owner's.
+test "a fold counts its starting tally once for each part" {
+  (start, counted) = each((0, 10), (100, 102_410))
+  expect counted == Stream.new(2027)
+    .fold(10, start, (edit n, edit _) => { n += 1 }, (edit n, take later) => { n += later })
+}
+
 // An array is stored inline, so each copy of this tally takes 3.2 MB wherever it's kept.
 test "a tally may be a large array" {
   counts = Stream.new(19).fold(

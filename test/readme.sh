@@ -19,3 +19,4 @@ expect_shown() {
 
 # The figures are the owner's.
 expect_shown "The batches add up to 4953764."
+expect_shown "With the opening balance, that's 110."
