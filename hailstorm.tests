@@ -420,6 +420,31 @@ test "a fold counts its starting tally once for each part" {
     .fold(10, start, (edit n, edit _) => { n += 1 }, (edit n, take later) => { n += later })
 }
 
+// The tally is a list, so an entry that's repeated, lost or out of order would show.
+test "batches that are joined to an opening tally carry on from it, as a plain loop would" (
+  opening: List<u64>,
+  first: u32,
+  sizes: [BatchSize; 3],
+) {
+  stream = Stream.new(21)
+  var tally = opening, next = Int(first)
+  for size in sizes {
+    tally.append(
+      stream.fold(
+        size,
+        List<u64>(),
+        (edit list, edit trial) => list.push(trial.raw()),
+        (edit list, take later) => list.append(later),
+        next,
+      )
+    )
+
+    next += size
+  }
+
+  expect tally == opening + List.filled_by(next - first, k => plain_raw(21, [], first + k, 0))
+}
+
 // An array is stored inline, so each copy of this tally takes 3.2 MB wherever it's kept.
 test "a tally may be a large array" {
   counts = Stream.new(19).fold(
