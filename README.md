@@ -38,7 +38,7 @@ fn main() {
 | `stream.trial(index)` | Starts that trial at position 0. |
 | `stream.raw_at(index, position)` | Returns one raw value directly. |
 | `stream.total(count, amount, first: 0)` | Runs trials on all cores, [except in some places](#where-a-run-has-one-core), and adds their whole numbers in an i128, which can't overflow. |
-| `stream.fold(count, empty, add, join, first: 0)` | The same for a tally of your own, such as a histogram. |
+| `stream.fold(count, empty, add, join, first: 0)` | The same for a tally of your own, such as a histogram. The starting tally, `empty`, has to change nothing when it's joined, since it counts 1,024 times. To carry on from an opening balance or an earlier batch, [join that to the result](#folds). |
 | `stream.summarize(count, amount, periods, worst, first: 0)` | Like `total`, with the mean's standard error, a tail for each return period, and the worst trials. |
 | `trial.raw()` | Draws 64 random bits. |
 | `trial.uniform()` | Draws a number that's at least 0 and less than 1. |
@@ -50,6 +50,40 @@ fn main() {
 | `WeightedTable.new(weights)` | Prepares a table. It fails if a weight is negative, or the total isn't from 1 to 2^63 - 1. |
 
 A copy of a trial repeats the original's draws, so pass a trial to a helper with `edit`.
+
+## Folds
+A fold is cut into 1,024 parts, however few its trials. Each part starts from a copy of `empty` and calls
+`add` for its trials, and `join` merges the parts. So `empty` has to be a tally that changes nothing when
+it's joined, such as 0 for a sum or an empty list. Counting 10 trials from an `empty` of 100 gives 102,410.
+
+Keep an opening balance or an earlier batch's tally out of the fold, and join the fold's result to it
+afterward. Give a later batch the index that it starts at, or it repeats the earlier one's trials.
+
+```stet
+import local/hailstorm { Stream, Trial }
+
+fn add(edit tally: Int, edit _: Trial) { tally += 1 }
+fn join(edit tally: Int, take later: Int) { tally += later }
+
+fn main() {
+  stream = Stream.new(2027)
+  var balance = 100
+  join(edit balance, stream.fold(10, 0, add, join))
+  Console.print("With the opening balance, that's {balance}.")
+
+  join(edit balance, stream.fold(5, 0, add, join, first: 10))
+  Console.print("With the next batch, it's {balance}.")
+}
+```
+
+This prints:
+
+```text
+With the opening balance, that's 110.
+With the next batch, it's 115.
+```
+
+A tally of floats that's made in batches may round differently from a single fold's.
 
 ## Summaries
 This prices whole years, each with a drawn number of storms. It uses `damage` from above.
@@ -151,8 +185,8 @@ The batches add up to 4953764.
 ```
 
 - A job on a helper thread can't call `cores.map`, so call `total_in_batches` in place of `cores.compute`.
-- Batches always add up to the whole run's total. For a fold, join their tallies in order. Floats may
-  then round differently from a single fold's, so keep the number of batches fixed.
+- Batches always add up to the whole run's total. For a fold, join their tallies in order, and keep the
+  number of batches fixed.
 - A summary can't be put together from batches, so make it in `main` or an ordinary task to use all cores.
 
 ## The demo

@@ -166,7 +166,8 @@ inline fn Stream.total_of_part<E>(
 
 // Like `total`, for a tally of your own. The run is cut into parts. Each part starts with a copy of
 // `empty` and calls `add` for its trials in order, and then `join` merges the parts in order. So
-// joining `empty` to a tally should change nothing, or it's counted once for every part.
+// joining `empty` to a tally should change nothing, or it's counted once for every part. To carry
+// on from an opening balance or an earlier batch, join the fold's result to that.
 //
 // If calls fail, the run fails as the trial with the lowest index did. A failure stops only its own
 // part, and the others still run.
