@@ -27,8 +27,8 @@ None.
 - A fold always has the same 1,024 parts, joined in pairs and then pairs of pairs. Part p starts
   after count * p / 1,024 trials, rounded down. So even a tally of floats is the same on any number
   of cores, and after an update.
-- A run that fails does so with the failure of its lowest trial, on any number of cores. It
-  needn't stop early, so if a later trial panics or never ends, the run may too.
+- A run that fails does so with the failure of its lowest trial, on any number of cores. Later
+  trials may or may not run, so if one would panic or never end, the run may too.
 - A refused table reports the first problem in the order of its weights.
 - A negative count or index, a run that would pass index 2^63 - 1, and `below` with a limit under 1
   are the caller's mistakes, and panic. So is a Poisson rate that's under 0, over 1,000,000 or not a

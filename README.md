@@ -51,6 +51,10 @@ fn main() {
 
 A copy of a trial repeats the original's draws, so pass a trial to a helper with `edit`.
 
+If trials fail, a run fails as the one with the lowest index did. After a failure, later trials may or may
+not run, so count neither on their running nor on an early stop. If one does run and panics, the run
+panics too.
+
 ## Folds
 A fold is cut into 1,024 parts, however few its trials. Each part starts from a copy of `empty` and calls
 `add` for its trials, and `join` merges the parts. So `empty` has to be a tally that changes nothing when
@@ -238,7 +242,6 @@ when it's busy. The peak memory is about 125 MB.
   their total, and about 60 MB. Its search uses up to 32 cores.
 - However long the run, a summary needs about 100 MB at most, plus 100 KB for each period and 100 bytes
   for each worst trial.
-- A failure stops only its own part of a run. The rest still run, and a panic there stops the program.
 - A trial takes about 350 bytes. To keep many, keep their indexes and positions.
 
 ## What's proved

@@ -169,8 +169,8 @@ inline fn Stream.total_of_part<E>(
 // joining `empty` to a tally should change nothing, or it's counted once for every part. To carry
 // on from an opening balance or an earlier batch, join the fold's result to that.
 //
-// If calls fail, the run fails as the trial with the lowest index did. A failure stops only its own
-// part, and the others still run.
+// If calls fail, the run fails as the trial with the lowest index did. After a failure, later
+// trials may or may not run, so count neither on their running nor on an early stop.
 pub inline fn Stream.fold<Tally: Owned + Copy, E>(
   self,
   count: Int,

@@ -52,6 +52,22 @@ fn fails_at_lowest(stream: Stream, count: Int) -> Bool {
   failures == [lowest, lowest, lowest]
 }
 
+// This case is the owner's. The later trial is in another part, which may or may not run.
+fn short_fold_fails_at_lowest(stream: Stream) -> Bool {
+  _ = stream.fold(
+    100_000,
+    0,
+    (edit _, edit trial) => {
+      if trial.index == 3 or trial.index == 2000 { fail Refused { index: trial.index } }
+    },
+    (edit _, take _) => {},
+  ) catch e {
+    return e.index == 3
+  }
+
+  false
+}
+
 fn small_total(stream: Stream) -> i128 { stream.total(100_000, (edit trial) => trial.below(100)) }
 
 // The last two run on one core, however many there are. The figure is the owner's.
@@ -65,6 +81,11 @@ fn main() -> u8 {
   stream = Stream.new(2027)
   if not totals_agree(stream) {
     Log.line("a total is wrong in main, in an isolated task or on a helper thread")
+    return 1
+  }
+
+  if not short_fold_fails_at_lowest(stream) {
+    Log.line("a fold whose trials 3 and 2,000 fail doesn't fail as trial 3 did")
     return 1
   }
 
