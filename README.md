@@ -232,10 +232,9 @@ when it's busy. The peak memory is about 125 MB.
 
 - A run makes its trials' first values 32 trials at a time, in vectors if the processor has AVX-512.
   Your `stet build` always uses the vectors, so on other processors only a release has its full speed.
-- A total of 100 million Poisson counts takes about 1.4 s at a rate of 1.3, and about 3 s at the slowest
-  rates, which are just under 30. Up to there a draw searches the odds from 0 up. From 30 on it uses
-  Hörmann's transformed rejection, which takes about 2.5 s at first, and 2 s or less from 700 up. Your own
-  work in drawing a rate comes on top.
+- A total of 100 million Poisson counts takes about 1 s at a rate of 1.3, about 2.3 s at the slowest
+  rates, which are near 30, and about 1.5 s from 700 up. Your own work in drawing a rate comes on top.
+  Under 30 a draw searches the odds from 0 up, and from there on it uses Hörmann's transformed rejection.
 - A fold copies and joins its tally 1,024 times, and each core holds about ten copies at most.
   Those wait on the heap, so a tally may be a large array.
 - A summary of a billion storms, with four periods and the 100 worst, takes about 4.3 times as long as

@@ -2,12 +2,7 @@
 // for each count, so a higher rate picks points under a hat until one is also under the odds.
 //
 // Changing any number here would change the counts that a seed gives.
-//
-// The compiler moves arithmetic ahead of a loop, even a caller's, and even from a branch that isn't
-// taken. At a rate that it wasn't meant for, such arithmetic can reach slow subnormal numbers, as
-// the search's e^-rate does at 720. `hint.no_inline()` keeps it behind its branch.
 
-import hint
 import ./philox { Block }
 import ./uniform
 
@@ -19,38 +14,28 @@ pub fn draw(rate: F64, first_value: u64, spares: fn(u64) -> Block) -> Int {
   // Arithmetic on such a rate can reach subnormal numbers, which take ten times as long.
   if rate < negligible_rate { return 0 }
 
-  if rate < least_hat_rate {
-    draw_by_search(rate, first_value, spares)
-  } else {
-    draw_by_hat(rate, first_value, spares)
-  }
+  draw_from(0, rate, first_value, spares)
 }
 
-fn draw_by_search(rate: F64, first_value: u64, spares: fn(u64) -> Block) -> Int {
-  var value = first_value, attempt: u64 = 0
-  loop {
-    if search(rate, value) is some(count) { return count }
-    value = spares(attempt)[1]
-    attempt += 1
-  }
-}
+// This retries by calling itself, which also keeps it from being inlined in a caller's loop. The
+// compiler would move both methods' arithmetic ahead of any loop, where it would run at every rate.
+// The search's e^-rate is then subnormal, and slow, at rates such as 720.
+fn draw_from(attempt: u64, rate: F64, value: u64, spares: fn(u64) -> Block) -> Int {
+  claim result >= 0
 
-fn draw_by_hat(rate: F64, first_value: u64, spares: fn(u64) -> Block) -> Int {
-  hint.no_inline()
-  hat = Hat.new(rate)
-  var value = first_value, attempt: u64 = 0
-  loop {
-    words = spares(attempt)
-    if hat.attempt(value, words[0]) is some(count) { return count }
-    value = words[1]
-    attempt += 1
+  if rate < least_hat_rate and search(rate, value) is some(count) { return count }
+  words = spares(attempt)
+  if rate >= least_hat_rate and Hat.new(rate).attempt(value, words[0]) is some(count) {
+    return count
   }
+
+  // allow(may-not-terminate): under a fifth of attempts fail, so even 50 in a row never will.
+  draw_from(attempt + 1, rate, words[1], spares)
 }
 
 // Lays the odds of 0, 1, 2 and so on end to end, and finds the count that the value lands on.
 // Rounding can leave a few values past them all. Those give none, and not some far-off count.
 fn search(rate: F64, value: u64) -> Int? {
-  hint.no_inline()
   point = uniform.fraction(value)
   var count = 0, odds = (-rate).exp(), covered = odds
   while covered <= point {
@@ -115,6 +100,5 @@ inline fn Hat.height(self, offset: F64) -> F64 {
 }
 
 fn odds_of(rate: F64, count: F64) -> F64 {
-  hint.no_inline()  // Most draws never get here, and needn't pay for the rate's logarithm.
   (count * rate.ln() - rate - (count + 1.0).ln_gamma()).exp()
 }
