@@ -51,9 +51,9 @@ fn main() {
 
 A copy of a trial repeats the original's draws, so pass a trial to a helper with `edit`.
 
-If trials fail, a run fails as the one with the lowest index did. After a failure, later trials may or may
-not run, so count neither on their running nor on an early stop. If one does run and panics, the run
-panics too.
+If trials fail, a run fails as the one with the lowest index did, on any number of cores. After a failure,
+later trials may or may not run, so count neither on their running nor on an early stop. If one does run,
+and panics or never ends, so does the run.
 
 ## Folds
 A fold is cut into 1,024 parts, however few its trials. Each part starts from a copy of `empty` and calls
@@ -242,6 +242,12 @@ when it's busy. The peak memory is about 125 MB.
 - However long the run, a summary needs about 100 MB at most, plus 100 KB for each period and 100 bytes
   for each worst trial.
 - A trial takes about 350 bytes. To keep many, keep their indexes and positions.
+
+The package keeps to these limits on four cores:
+- A summary of a billion of the demo's storms, with four periods and the 100 worst, takes at most six
+  times as long as their total, and under 256 MB.
+- A total of 100 million Poisson counts takes under five seconds, whatever the rates, apart from your own
+  work in drawing them. No band of rates costs over a fifth more than its neighbors.
 
 ## What's proved
 **Draws**
