@@ -1,6 +1,6 @@
 import sim
 import tasks
-import ./statistics { fits, fits_evenly, normal_odds_above }
+import /test/helpers/statistics { fits, fits_evenly, normal_odds_above }
 
 // The plain version keeps no block, and scrambles once for every value.
 fn plain_raw(seed: u64, children: [u64], index: TrialIndex, position: u64) -> u64 {

@@ -1,5 +1,5 @@
 import ./philox
-import ./statistics { poisson_odds }
+import /test/helpers/statistics { poisson_odds }
 
 // Returns the share of all values that pass, for a test that passes up to some value and then
 // fails.

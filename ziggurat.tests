@@ -1,5 +1,5 @@
 import ./philox
-import ./statistics { fits, normal_odds_above }
+import /test/helpers/statistics { fits, normal_odds_above }
 
 fn spares_for(sample: Int, attempt: u64) -> Block {
   philox.scramble([1, 2], [u64(sample), attempt, 0, 0])

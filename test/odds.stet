@@ -1,5 +1,6 @@
 // Checks the draws' odds at a size that only optimized code can reach.
 import hailstorm { Stream, Trial, WeightedTable }
+import ./helpers/statistics { fits, normal_odds_above, poisson_odds }
 
 const draws = 200_000_000
 
@@ -14,18 +15,10 @@ fn count_bins(stream: Stream, bins: Size, bin_of: pure fn(edit Trial) -> Int) ->
   )
 }
 
-// Says whether Pearson's chi-squared is within four standard deviations of its mean.
-fn fits(name: Str, counts: [Int], odds_of: fn(Int) -> F64) -> Bool {
-  var chi_squared = 0.0
-  for bin, count in counts {
-    expected = F64(draws) * odds_of(bin)
-    chi_squared += (F64(count) - expected).powi(2) / expected
-  }
-
-  freedom = F64(counts.size - 1)
-  deviations = (chi_squared - freedom) / (2.0 * freedom).sqrt()
-  Console.print("{name}: {deviations.to_fixed(2)} standard deviations")
-  deviations.abs() < 4.0
+fn check_fit(name: Str, counts: [Int], odds_of: fn(Int) -> F64) -> Bool {
+  is_right = counts.sum() == draws and fits(counts, List.filled_by(counts.size, odds_of))
+  if not is_right { Log.line("{name} don't fit their odds") }
+  is_right
 }
 
 fn floor(x: F64) -> Int { x.floor().to_int() else panic("a draw isn't finite") }
@@ -35,7 +28,7 @@ fn uniform_pairs_fit(stream: Stream) -> Bool {
     floor(trial.uniform() * 32.0) * 32 + floor(trial.uniform() * 32.0)
   })
 
-  fits("pairs of uniform draws", counts, _ => 1.0 / 1024.0)
+  check_fit("pairs of uniform draws", counts, _ => 1.0 / 1024.0)
 }
 
 // The bins are 0.01 wide from -5 to 5, and the two at the ends also take what's beyond.
@@ -44,14 +37,14 @@ fn normals_fit(stream: Stream) -> Bool {
     (floor(trial.normal() * 100.0) + 500).clamp(0, 999)
   })
 
-  fits("normal draws", counts, bin => odds_from_bin(bin) - odds_from_bin(bin + 1))
+  check_fit("normal draws", counts, bin => odds_from_bin(bin) - odds_from_bin(bin + 1))
 }
 
 fn odds_from_bin(bin: Int) -> F64 {
   match bin {
     0 => 1.0
     1000 => 0.0
-    else => (F64(bin - 500) / 100.0 / 2.0.sqrt()).erfc() / 2.0
+    else => normal_odds_above(F64(bin - 500) / 100.0)
   }
 }
 
@@ -60,7 +53,7 @@ fn choices_fit(stream: Stream) -> Bool {
   total = F64(weights.sum())
   choices = WeightedTable.new(weights)
   counts = count_bins(stream, weights.size, (edit trial) => trial.choose(choices))
-  fits("weighted choices", counts, bin => F64(weights[bin]) / total)
+  check_fit("weighted choices", counts, bin => F64(weights[bin]) / total)
 }
 
 // Each count from `low` to `high` has a bin, and the two at the ends also take what's beyond.
@@ -71,11 +64,10 @@ fn poisson_counts_fit(stream: Stream, rate: F64, low: Int, high: Int) -> Bool {
 
   var odds = List.filled(counts.size, 0.0)
   for count in 0..2 * high {
-    log_odds = F64(count) * rate.ln() - rate - F64(count + 1).ln_gamma()
-    odds[count.clamp(low, high) - low] += log_odds.exp()
+    odds[count.clamp(low, high) - low] += poisson_odds(rate, count)
   }
 
-  fits("Poisson counts at a rate of {rate}", counts, bin => odds[bin])
+  check_fit("Poisson counts at a rate of {rate}", counts, bin => odds[bin])
 }
 
 fn main() -> u8 {

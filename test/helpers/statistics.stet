@@ -12,8 +12,11 @@ pub fn fits(counts: [Int], odds: [F64]) -> Bool {
     chi_squared += (F64(count) - expected).powi(2) / expected
   }
 
-  // The cube root is close to normal (Wilson and Hilferty).
+  // With under ten bins, chi-squared is too skewed to be judged by its own standard deviation.
   freedom = F64(counts.size - 1)
+  if counts.size >= 10 and chi_squared - freedom >= 4.0 * (2.0 * freedom).sqrt() { return false }
+
+  // The cube root is close to normal (Wilson and Hilferty).
   variance = 2.0 / (9.0 * freedom)
   ((chi_squared / freedom).cbrt() - (1.0 - variance)).abs() < 4.0 * variance.sqrt()
 }
@@ -24,7 +27,8 @@ pub fn fits_evenly(counts: [Int]) -> Bool {
 
 pub fn normal_odds_above(x: F64) -> F64 { (x / 2.0.sqrt()).erfc() / 2.0 }
 
-// This is e^-rate * rate^count / count!, for a rate above 0.
+// This is e^-rate * rate^count / count!, for a rate above 0. It checks `odds_of` in poisson.stet,
+// so the two have to stay apart.
 pub fn poisson_odds(rate: F64, count: Int) -> F64 {
   (F64(count) * rate.ln() - rate - F64(count + 1).ln_gamma()).exp()
 }
