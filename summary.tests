@@ -1,6 +1,7 @@
 import sim
 import tasks
 import ./hailstorm { Stream, Trial }
+import /test/helpers/plain_ranking { Kind, amount_of, plain_ranking }
 
 fn summary_of(amounts: [Int], periods: [Int], worst: Int = 0) -> Summary {
   Stream.new(1).summarize(amounts.size, (edit trial) => amounts[trial.index], periods, worst)
@@ -127,6 +128,70 @@ test "so does a run that's empty, or starts or ends outside the indexes" {
 }
 
 test "so does a negative number of worst trials" { expect panics(10, [], -1, 0) }
+
+fn total_of(trials: [WorstTrial]) -> i128 { trials.sum(trial => i128(trial.amount)) }
+
+fn is_close(found: F64, expected: F64) -> Bool {
+  (found - expected).abs() <= 1e-12 * expected.abs()
+}
+
+// Each deviation is exact until it's rounded, since it's first scaled by the count.
+fn plain_error(trials: [WorstTrial]) -> F64 {
+  count = F64(trials.size)
+  total = total_of(trials)
+  squares = trials.sum(trial => (F64(i128(trial.amount) * trials.size - total) / count).powi(2))
+  (squares / (count - 1.0)).sqrt() / count.sqrt()
+}
+
+fn expect_plain(found: Summary, trials: [WorstTrial], periods: [Int], worst: Int) {
+  expect found.count == trials.size and found.total == total_of(trials)
+  expect is_close(found.mean * F64(trials.size), F64(found.total))
+  expect (found.standard_error is none) == (trials.size == 1)
+  if found.standard_error is some(error) { expect is_close(error, plain_error(trials)) }
+
+  expect found.tails.map(tail => tail.period) == periods
+  for tail in found.tails {
+    expect (tail.size - 1) * tail.period < trials.size <= tail.size * tail.period
+    expect WorstTrial { index: tail.index, amount: tail.loss } == trials[tail.size - 1]
+    expect tail.total == total_of(trials[..tail.size])
+    expect is_close(tail.mean * F64(tail.size), F64(tail.total))
+  }
+
+  expect found.worst[..] == trials.first_items(worst)
+}
+
+fn expect_plain_run(seed: u64, kind: Kind, count: Int, periods: [Int], worst: Int, first: Int) {
+  stream = Stream.new(seed)
+  found =
+    stream.summarize(count, (edit trial) => amount_of(kind, edit trial), periods, worst, first)
+  expect_plain(found, plain_ranking(stream, kind, count, first), periods, worst)
+
+  // A long run searches its amounts, and doesn't keep them. That changes no bit of the answer.
+  request = Request { first, count, periods, worst: min(worst, count), most_kept: 0 }
+  expect found == request.answer((start, end) => List.filled_by(end - start, k => {
+    var trial = stream.trial(first + start + k)
+    amount_of(kind, edit trial)
+  }))
+}
+
+type Count = Int where 1 <= it <= 3000
+
+test "a summary is that of lone trials, sorted" (
+  seed: u64,
+  kind: Kind,
+  count: Count,
+  picks: List<u16>,
+  worst: u16,
+  first: u32,
+) {
+  expect_plain_run(seed, kind, count, picks.map(pick => pick % count + 1), worst, first)
+}
+
+test "a summary with every period, that ends at the last index, is that of lone trials, sorted" {
+  count = each(1, 2, 300)
+  periods = List.filled_by(count, i => count - i)
+  expect_plain_run(1, each(Kind.all), count, periods, count, Int.max_value() - (count - 1))
+}
 
 // An amount's closure can't count its own calls, but a test can see those of a port.
 port Reads {
