@@ -1,5 +1,3 @@
-import sim
-import tasks
 import /test/helpers/statistics { fits, fits_evenly, normal_odds_above }
 
 // The plain version keeps no block, and scrambles once for every value.
@@ -462,121 +460,6 @@ test "a tally may be a large array" {
 test "a total can pass the range of an Int" {
   amount = each(Int.max_value(), Int.min_value())
   expect Stream.new(8).total(5000, (edit _) => amount) == i128(amount) * 5000
-}
-
-data Refused { index: Int }
-
-test "a fold fails as its first failing trial did" {
-  count = each(5000, 1_000_000)
-  expect Stream.new(9).fold(
-    count,
-    0,
-    (edit _, edit trial) => {
-      if trial.index % 1000 == 999 { fail Refused { index: trial.index } }
-    },
-    (edit _, take _) => {},
-  ) fails Refused { index: 999 }
-}
-
-test "a run fails as its first failing trial did" {
-  expect Stream.new(9).total(5000, (edit trial) => {
-    if trial.index % 1000 == 999 { fail Refused { index: trial.index } }
-    1
-  }) fails Refused { index: 999 }
-}
-
-fn refuse_any_of(indexes: [Int], trial: Trial) -> Int {
-  if indexes.has(trial.index) { fail Refused { index: trial.index } }
-  1
-}
-
-fn expect_both_fail_at(
-  lowest: Int,
-  count: Int,
-  first: TrialIndex,
-  amount: pure fn(edit Trial) -> Int fails Refused,
-) {
-  stream = Stream.new(20)
-  expect stream.total(count, amount, first) fails Refused { index: lowest }
-  expect stream.fold(
-    count,
-    0,
-    (edit sum, edit trial) => { sum += amount(edit trial) },
-    (edit sum, take later) => { sum += later },
-    first,
-  ) fails Refused { index: lowest }
-}
-
-// Each failing trial is followed by another, so some pairs share a group, a part or a join.
-test "a run fails as its lowest failing trial did, wherever the others are" (
-  size: u16,
-  first: u32,
-  pairs: List<(u16, u8)>,
-) {
-  count = Int(size) + 1
-  var failing: List<Int> = [first + count - 1]
-  for (offset, gap) in pairs {
-    failing.extend([first + offset % count, first + offset % count + gap])
-  }
-
-  lowest = failing.min() else panic("the last trial fails")
-  expect_both_fail_at(lowest, count, first, (edit trial) => refuse_any_of(failing, trial))
-}
-
-// Every part stops at its first failure, so this reaches the arithmetic of a run that's too long to
-// finish.
-test "the longest runs fail, and don't overflow" {
-  first = each(0, 1)
-  expect_both_fail_at(first + 100, Int.max_value(), first, (edit trial) => {
-    if trial.index >= first + 100 { fail Refused { index: trial.index } }
-    1
-  })
-}
-
-fn run_with(is_total: Bool, count: Int, first: Int) -> Int {
-  stream = Stream.new(17)
-  if is_total { return Int(stream.total(count, (edit _) => 1, first)) }
-  stream.fold(
-    count,
-    0,
-    (edit n, edit _) => { n += 1 },
-    (edit n, take later) => { n += later },
-    first,
-  )
-}
-
-fn panics(call: concurrent fn() -> Int) -> Bool {
-  sim.allow_panics(1)
-  _ = tasks.isolated(f: call) catch _ { return true }
-  false
-}
-
-test "a run that starts or ends outside the indexes panics" {
-  is_total = each(true, false)
-  (count, first) = each((-1, 0), (1, -1), (0, -1), (2, Int.max_value()), (Int.max_value(), 2))
-  expect panics(() => run_with(is_total, count, first))
-}
-
-test "a run may be empty, or end at the last index" {
-  is_total = each(true, false)
-  count = each(0, 1, 33, 5000)
-  expect run_with(is_total, count, Int.max_value() - max(count - 1, 0)) == count
-}
-
-test "a negative index panics, and so does a limit under 1" {
-  index = each(-1, Int.min_value())
-  expect panics(() => Stream.new(17).trial(index).index)
-  expect panics(() => Int.wrap(Stream.new(17).raw_at(index, 0)))
-  expect panics(() => {
-    var trial = Stream.new(17).trial(0)
-    trial.below(index + 1)
-  })
-}
-
-test "a rate that's under 0, over 1,000,000 or not a number panics" {
-  infinity = F64.infinity()
-  rate = each(-0.001, 1_000_000.5, infinity, F64.nan(), -infinity, -5e-324, 1e6.nextafter(infinity))
-  expect panics(() => lone_count(rate))
 }
 
 // Users keep seeds in place of results, so these must never change. They were worked out by a

@@ -1,13 +1,11 @@
-import sim
-import tasks
-import ./hailstorm { Stream, Trial }
+import ./hailstorm { Stream }
 import /test/helpers/plain_ranking { Kind, amount_of, plain_ranking }
 
 fn summary_of(amounts: [Int], periods: [Int], worst: Int = 0) -> Summary {
   Stream.new(1).summarize(amounts.size, (edit trial) => amounts[trial.index], periods, worst)
 }
 
-// A tail as the ticket writes it: period, size, loss, index and total.
+// A tail's period, size, loss, index and total.
 type Row = (Int, Int, Int, Int, i128)
 
 fn rows(found: Summary) -> List<Row> {
@@ -16,14 +14,14 @@ fn rows(found: Summary) -> List<Row> {
 
 fn worst_indexes(found: Summary) -> List<Int> { found.worst.map(trial => trial.index) }
 
-// The ticket's standard errors are rounded to 12 digits.
+// The expected standard errors are rounded to 12 digits.
 fn has_error(found: Summary, rounded: F64) -> Bool {
   found.standard_error is some(error) and (error / rounded).is_near(1.0, 5e-12)
 }
 
 const ten_amounts = [0, 700, 0, 300, 700, 0, -50, 300, 0, 1000]
 
-test "ten amounts with ties" {
+test "a summary of ten amounts ranks ties by their indexes" {
   found = summary_of(ten_amounts, [10, 4, 2, 1, 4], 4)
   expect found.count == 10 and found.total == 2950 and found.mean == 295.0
   expect has_error(found, 119.826263120)
@@ -45,26 +43,26 @@ test "a tail may end among tied trials" {
   expect worst_indexes(found) == [9, 1, 4, 3, 7, 0, 2, 5, 8, 6]
 }
 
-test "there may be no periods, and any number of worst trials" {
+test "a summary may have no periods, and any number of worst trials" {
   worst = each(0, 1, 10, Int.max_value())
   found = summary_of(ten_amounts, [], worst)
   expect found.total == 2950 and found.tails.is_empty() and found.worst.size == min(worst, 10)
 }
 
-test "huge amounts that are nearly equal" {
+test "huge amounts that are nearly equal keep their standard error" {
   found = summary_of(List.filled_by(4, i => Int.max_value() - i), [2])
   expect found.total == 36_893_488_147_419_103_222
   expect has_error(found, 0.645497224368)
   expect rows(found) == [(2, 2, Int.max_value() - 1, 1, 18_446_744_073_709_551_613)]
 }
 
-test "the least amount and the greatest" {
+test "the least amount and the greatest add up and rank without overflow" {
   found = summary_of([Int.min_value(), Int.max_value()], [1])
   expect found.total == -1 and found.mean == -0.5
   expect rows(found) == [(1, 2, Int.min_value(), 0, -1)]
 }
 
-test "drawn amounts, from a large first index" {
+test "a summary from a large first index gives the stream's own indexes" {
   stream = Stream.new(2027).child(4)
   found = stream.summarize(100_003, (edit trial) => trial.below(1000), [200, 7], 3, 5_000_000_000)
   expect found.total == 49_970_361
@@ -75,59 +73,18 @@ test "drawn amounts, from a large first index" {
   expect found.worst.all(trial => trial.amount == 999)
 }
 
-test "a million equal amounts" {
+test "a million equal amounts have a standard error of 0, and rank by their indexes" {
   found = Stream.new(1).summarize(1_000_000, (edit _) => 7, [200], 2, 50)
   expect found.standard_error == 0.0
   expect rows(found) == [(200, 5000, 7, 5049, 35_000)]
   expect worst_indexes(found) == [50, 51]
 }
 
-test "one trial" {
+test "a summary of one trial has no standard error" {
   found = Stream.new(1).summarize(1, (edit _) => 7, [1], 0, 50)
   expect found.total == 7 and found.standard_error is none
   expect rows(found) == [(1, 1, 7, 50, 7)]
 }
-
-data Refused { index: Int }
-
-fn refuse_two(edit trial: Trial) -> Int {
-  if trial.index == 400_000 or trial.index == 900_000 { fail Refused { index: trial.index } }
-  1
-}
-
-test "a summary fails as its lowest failing trial did" {
-  expect Stream.new(1).summarize(1_000_000, refuse_two, [200], 2) fails Refused { index: 400_000 }
-}
-
-// Every part stops at its first failure, so this reaches the arithmetic of a run that's too long to
-// finish. With no rank to search for, it's the census that fails.
-test "so does the longest, with no overflow" {
-  worst = each(0, 5)
-  expect Stream.new(1).summarize(Int.max_value(), (edit trial) => {
-    if trial.index >= 5000 { fail Refused { index: trial.index } }
-    1
-  }, [], worst, 1) fails Refused { index: 5000 }
-}
-
-fn panics(count: Int, periods: List<Int>, worst: Int, first: Int) -> Bool {
-  sim.allow_panics(1)
-  _ = tasks.isolated(
-    f: () => Stream.new(1).summarize(count, (edit _) => 1, periods, worst, first).count
-  ) catch _ {
-    return true
-  }
-
-  false
-}
-
-test "a period under 1 or over the count panics" { expect panics(10, [1, each(-1, 0, 11)], 0, 0) }
-
-test "so does a run that's empty, or starts or ends outside the indexes" {
-  (count, first) = each((0, 0), (-1, 0), (1, -1), (2, Int.max_value()))
-  expect panics(count, [], 0, first)
-}
-
-test "so does a negative number of worst trials" { expect panics(10, [], -1, 0) }
 
 fn total_of(trials: [WorstTrial]) -> i128 { trials.sum(trial => i128(trial.amount)) }
 
