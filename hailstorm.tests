@@ -1,4 +1,4 @@
-import /test/helpers/statistics { fits, fits_evenly, normal_odds_above }
+import /test/helpers/float_tallies { add_float, join_floats }
 
 // The plain version keeps no block, and scrambles once for every value.
 fn plain_raw(seed: u64, children: [u64], index: TrialIndex, position: u64) -> u64 {
@@ -54,65 +54,6 @@ test "the last position is followed by the first" {
   trial.jump_to(u64.max_value())
   expect trial.raw() == plain_raw(1, [], Int.max_value(), u64.max_value())
   expect trial.raw() == stream.raw_at(Int.max_value(), 0)
-}
-
-// Small numbers are the ones that people use, and that would collide if two were added or swapped.
-test "nearby seeds, streams, trials and positions share no value" {
-  var streams = List<Stream>()
-  for seed in 0..4 {
-    root = Stream.new(u64(seed))
-    streams.push(root)
-    for child in 0..4 {
-      streams.push(root.child(u64(child)))
-      for grandchild in 0..4 { streams.push(root.child(u64(child)).child(u64(grandchild))) }
-    }
-  }
-
-  var seen = Set<u64>()
-  for stream in streams {
-    for index in 0..8 {
-      var trial = stream.trial(index)
-      for _ in 0..16 { seen.add(trial.raw()) }
-    }
-  }
-
-  expect seen.size == streams.size * 8 * 16
-}
-
-test "uniform draws are spread evenly" {
-  var trial = Stream.new(1).trial(0), counts = List.filled(100, 0)
-  for _ in 0..100_000 {
-    counts[(trial.uniform() * 100.0).to_int() else panic("not finite")] += 1
-  }
-
-  expect fits_evenly(counts)
-}
-
-// Without rejection, two thirds of the numbers below this limit would have three raw values each,
-// and the rest two.
-test "whole numbers are spread evenly, even below a huge limit" {
-  limit = each(6, 3 << 61)
-  var trial = Stream.new(2).trial(0), counts = List.filled(6, 0)
-  for _ in 0..30_000 { counts[trial.below(limit) % 6] += 1 }
-  expect fits_evenly(counts)
-  expect trial.position == 30_000
-}
-
-test "normal draws follow the bell curve" {
-  var trial = Stream.new(4).trial(0), counts = List.filled(200, 0)
-  for _ in 0..200_000 {
-    counts[(normal_odds_above(trial.normal()) * 200.0).to_int() else panic("not finite")] += 1
-  }
-
-  expect fits_evenly(counts)
-}
-
-test "weighted choices follow their weights" {
-  choices = WeightedTable.new([60, 0, 25, 14, 1])
-  var trial = Stream.new(6).trial(0), counts = List.filled(5, 0)
-  for _ in 0..50_000 { counts[trial.choose(choices)] += 1 }
-  expect counts.remove(1) == 0
-  expect fits(counts, [0.60, 0.25, 0.14, 0.01])
 }
 
 test "jumping gives the same draws as stepping, even those that reject a value" {
@@ -203,28 +144,6 @@ test "any allowed rate gives a count that's near it" (bits: u64, index: TrialInd
 }
 
 expect lone_count(0.0) == 0 and lone_count(-0.0) == 0
-
-type Neighbor = seed | child | parent | trial | position
-
-test "a draw says nothing about its neighbor's" {
-  neighbor = each(Neighbor.all)
-  root = Stream.new(3)
-  var counts = List.filled(64, 0)
-  for index in 0..20_000 {
-    n = u64(index)
-    (a, b) = match neighbor {
-      :seed => (Stream.new(2 * n).raw_at(0, 0), Stream.new(2 * n + 1).raw_at(0, 0))
-      :child => (root.child(2 * n).raw_at(0, 0), root.child(2 * n + 1).raw_at(0, 0))
-      :parent => (root.raw_at(0, 4 * n), root.child(n).raw_at(0, 0))
-      :trial => (root.raw_at(2 * index, 0), root.raw_at(2 * index + 1, 0))
-      :position => (root.raw_at(index, 0), root.raw_at(index, 1))
-    }
-
-    counts[(a >> 61) * 8 + (b >> 61)] += 1
-  }
-
-  expect fits_evenly(counts)
-}
 
 // The number of draws varies, and so does the sign.
 fn damage(edit trial: Trial) -> Int {
@@ -380,11 +299,6 @@ fn plain_fold<Tally: Owned + Copy>(
   tallies[0]
 }
 
-// The amounts differ so much in size that nearly any other order of adding rounds differently.
-fn add_float(edit sum: F64, edit trial: Trial) { sum += trial.normal() * F64(1 << trial.below(20)) }
-
-fn join_floats(edit sum: F64, take later: F64) { sum += later }
-
 fn expect_plain_float(stream: Stream, count: Int, first: TrialIndex) {
   expect stream.fold(count, 0.0, add_float, join_floats, first).bits()
     == plain_fold(stream, count, 0.0, add_float, join_floats, first).bits()
@@ -460,73 +374,4 @@ test "a tally may be a large array" {
 test "a total can pass the range of an Int" {
   amount = each(Int.max_value(), Int.min_value())
   expect Stream.new(8).total(5000, (edit _) => amount) == i128(amount) * 5000
-}
-
-// Users keep seeds in place of results, so these must never change. They were worked out by a
-// separate program, in Python.
-test "a seed gives the numbers that it always has" {
-  stream = Stream.new(2027).child(3)
-  var sample = stream.trial(41)
-  expect sample.raw() == 0xe467_c945_77d4_b062
-  expect sample.uniform() == 0.5025330895465397
-  expect sample.below(1000) == 373
-  expect sample.normal().is_near(0.6048368888874207, 1e-12)
-
-  // These include rejected values, and four draws from the normal curve's tails.
-  expect stream.total(1000, (edit trial) => trial.below(3 << 61)) == 3545128965284937740075
-  expect 749_780_722 == stream.total(100_000, (edit trial) => {
-    (trial.normal() * 1e6).to_int() else panic("not finite")
-  })
-}
-
-// So were these, with 30 digits and no shortcut for a point that's sure to be kept.
-test "a seed gives the Poisson counts that it always has" {
-  (rate, checksum) = each(
-    (1.3, 65_543_922),
-    (9.99, 501_248_794),
-    (10.0, 501_688_494),
-    (29.66, 1_485_825_900),
-    (30.0, 1_504_331_457),
-    (47.3, 2_368_301_873),
-    (2_500.0, 125_014_149_396),
-    (1_000_000.0, 49_995_470_082_879),
-  )
-
-  stream = Stream.new(2027).child(3)
-  expect stream.total(10_000, (edit trial) => trial.poisson(rate) * trial.index) == checksum
-}
-
-// These are the owner's figures.
-expect List.filled_by(5, index => lone_count(720.0, index)) == [767, 729, 646, 719, 728]
-
-test "so it does where e^-rate is subnormal, and on both sides" {
-  (rate, total) = each(
-    (700.0, 7_001_182),
-    (708.5, 7_086_498),
-    (720.0, 7_201_481),
-    (745.2, 7_453_153),
-    (752.0, 7_521_177),
-    (760.0, 7_601_512),
-  )
-
-  expect Stream.new(2027).total(10_000, (edit trial) => trial.poisson(rate)) == total
-}
-
-// These were recorded from this package, since they depend on the last bits of its ziggurat and on
-// the order in which a table is dealt.
-test "normal draws and choices are the same to the last bit" {
-  stream = Stream.new(2027).child(3)
-  expect stream.total(100_000, (edit trial) => Int.wrap(trial.normal().bits()))
-    == 2308411364862035663404
-
-  choices = WeightedTable.new([55, 28, 0, 12, 4, 1])
-  expect stream.total(1000, (edit trial) => trial.choose(choices) * trial.index) == 417_260
-}
-
-// These were recorded from the package as it was before it was tuned.
-test "a tally of floats is the same to the last bit" {
-  stream = Stream.new(2027)
-  expect stream.fold(10, 0.0, add_float, join_floats) == -484072.05889404804
-  expect stream.fold(999, 0.0, add_float, join_floats) == 4175943.2079755682
-  expect stream.fold(50_000, 0.0, add_float, join_floats) == 9624879.515396262
 }

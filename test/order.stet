@@ -3,25 +3,9 @@
 import cores
 import hailstorm { Stream, Trial }
 import tasks
+import ./helpers/float_tallies { float_tally, recorded_tallies }
 
 data Refused { index: Int }
-
-// The floats were recorded before the package was tuned.
-const float_tallies = [
-  (10, -484072.05889404804),
-  (999, 4175943.2079755682),
-  (50_000, 9624879.515396262),
-  (5_000_011, 159942326.3608704),
-]
-
-fn float_tally(stream: Stream, count: Int) -> F64 {
-  stream.fold(
-    count,
-    0.0,
-    (edit sum, edit trial) => { sum += trial.normal() * F64(1 << trial.below(20)) },
-    (edit sum, take later) => { sum += later },
-  )
-}
 
 fn refuse_from(lowest: Int, edit trial: Trial) -> Int {
   if trial.index >= lowest { fail Refused { index: trial.index } }
@@ -89,8 +73,8 @@ fn main() -> u8 {
     return 1
   }
 
-  for (count, recorded) in float_tallies {
-    found = float_tally(stream, count)
+  for (count, recorded) in recorded_tallies {
+    found = float_tally(count)
     if found != recorded {
       Log.line("{count} floats add up to {found}, and not {recorded}")
       return 1

@@ -1,20 +1,70 @@
 // Users keep seeds in place of results, so none of these figures may ever change.
 import hailstorm { Stream, Summary, Trial, WeightedTable }
+import /test/helpers/float_tallies { float_tally, recorded_tallies }
 
-fn storm_damage(edit trial: Trial, sizes: WeightedTable) -> Int {
-  typical = F64([50_00, 900_00, 12_000_00][trial.choose(sizes)])
-  cents = typical * trial.uniform() * (0.3 * trial.normal()).exp()
-  cents.to_int() else panic("the damage is finite")
+// These were worked out by a separate program, in Python.
+test "a seed gives the numbers that it always has" {
+  stream = Stream.new(2027).child(3)
+  var sample = stream.trial(41)
+  expect sample.raw() == 0xe467_c945_77d4_b062
+  expect sample.uniform() == 0.5025330895465397
+  expect sample.below(1000) == 373
+  expect sample.normal().is_near(0.6048368888874207, 1e-12)
+
+  // These include rejected values, and four draws from the normal curve's tails.
+  expect stream.total(1000, (edit trial) => trial.below(3 << 61)) == 3545128965284937740075
+  expect 749_780_722 == stream.total(100_000, (edit trial) => {
+    (trial.normal() * 1e6).to_int() else panic("not finite")
+  })
 }
 
-test "a million storms, and one of them alone, have their recorded costs" {
-  sizes = WeightedTable.new([80, 17, 3])
-  vineyard = Stream.new(2027).child(4)
-  expect vineyard.total(1_000_000, (edit trial) => storm_damage(edit trial, sizes))
-    == 29_067_329_217
+// These were recorded from this package, since they depend on the last bits of its ziggurat and on
+// the order in which a table is dealt.
+test "normal draws and choices are the same to the last bit" {
+  stream = Stream.new(2027).child(3)
+  expect stream.total(100_000, (edit trial) => Int.wrap(trial.normal().bits()))
+    == 2308411364862035663404
 
-  var storm = vineyard.trial(765_432)
-  expect storm_damage(edit storm, sizes) == 2339
+  choices = WeightedTable.new([55, 28, 0, 12, 4, 1])
+  expect stream.total(1000, (edit trial) => trial.choose(choices) * trial.index) == 417_260
+}
+
+// These were worked out by a separate program, in Python, with 30 digits and no shortcut for a
+// point that's sure to be kept.
+test "a seed gives the Poisson counts that it always has" {
+  (rate, checksum) = each(
+    (1.3, 65_543_922),
+    (9.99, 501_248_794),
+    (10.0, 501_688_494),
+    (29.66, 1_485_825_900),
+    (30.0, 1_504_331_457),
+    (47.3, 2_368_301_873),
+    (2_500.0, 125_014_149_396),
+    (1_000_000.0, 49_995_470_082_879),
+  )
+
+  stream = Stream.new(2027).child(3)
+  expect stream.total(10_000, (edit trial) => trial.poisson(rate) * trial.index) == checksum
+}
+
+test "Poisson counts have their recorded totals at and around the rates whose e^-rate is subnormal" {
+  (rate, total) = each(
+    (700.0, 7_001_182),
+    (708.5, 7_086_498),
+    (720.0, 7_201_481),
+    (745.2, 7_453_153),
+    (752.0, 7_521_177),
+    (760.0, 7_601_512),
+  )
+
+  expect Stream.new(2027).total(10_000, (edit trial) => trial.poisson(rate)) == total
+}
+
+test "the first five trials have their recorded counts at a rate of 720" {
+  for index, count in [767, 729, 646, 719, 728] {
+    var trial = Stream.new(2027).trial(index)
+    expect trial.poisson(720.0) == count
+  }
 }
 
 test "counts at drawn rates on both sides of 30 have their recorded total" {
@@ -32,6 +82,26 @@ test "the last trial makes its recorded draws across the last position" {
   expect trial.below(1000) == 340
   expect trial.choose(WeightedTable.new([80, 17, 3])) == 0
   expect trial.position == 2
+}
+
+fn storm_damage(edit trial: Trial, sizes: WeightedTable) -> Int {
+  typical = F64([50_00, 900_00, 12_000_00][trial.choose(sizes)])
+  cents = typical * trial.uniform() * (0.3 * trial.normal()).exp()
+  cents.to_int() else panic("the damage is finite")
+}
+
+test "a million storms, and one of them alone, have their recorded costs" {
+  sizes = WeightedTable.new([80, 17, 3])
+  vineyard = Stream.new(2027).child(4)
+  expect vineyard.total(1_000_000, (edit trial) => storm_damage(edit trial, sizes))
+    == 29_067_329_217
+
+  var storm = vineyard.trial(765_432)
+  expect storm_damage(edit storm, sizes) == 2339
+}
+
+test "a tally of floats is the same to the last bit" {
+  for (count, recorded) in recorded_tallies { expect float_tally(count) == recorded }
 }
 
 test "a trial that's kept in a fold's tally goes on to its recorded draws" {
