@@ -308,7 +308,7 @@ test "a tally of floats has the plain fold's bits" (seed: u64, count: BatchSize,
   expect_plain_float(Stream.new(seed), count, first)
 }
 
-test "so does one whose parts have several groups" {
+test "a tally of floats has the plain fold's bits when its parts have several groups" {
   expect_plain_float(Stream.new(14), 140_003, 5)
 }
 

@@ -23,7 +23,7 @@ fn expect_whole_range(count: Int) {
 
 test "a total's parts cover the run, and none is empty" (count: u32) { expect_whole_range(count) }
 
-test "so do those of the shortest and longest runs" {
+test "the parts of the shortest and longest totals cover the run, and none is empty" {
   expect_whole_range(each(0, 1, 31, 32, 33, 1000, 2047, 2113, 65_537, Int.max_value()))
 }
 

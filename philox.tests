@@ -1,7 +1,7 @@
 fn hex(block: Block) -> Text { block.map(word => word.hex(16)).join(" ") }
 
 // These three come with the authors' own library, Random123.
-test "it gives the published answers" {
+test "Philox gives its published answers" {
   expect hex(scramble([0, 0], [0, 0, 0, 0]))
     == "16554d9eca36314c db20fe9d672d0fdc d7e772cee186176b 7e68b68aec7ba23b"
 

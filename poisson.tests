@@ -91,14 +91,14 @@ fn expect_hat_fits(rate: F64) {
 }
 
 // The fit is tightest at low rates, where it swings with the rate's fraction.
-test "the hat is over the odds, and its sure share is under them" {
+test "the hat is over the odds, and its sure share is under them, at low rates" {
   tens = each(0..9)
   for step in 0..200 {
     expect_hat_fits(least_hat_rate + F64(200 * tens + step) / 20.0)
   }
 }
 
-test "so it is up to the highest rate" {
+test "the hat is over the odds, and its sure share is under them, up to the highest rate" {
   for step in 0..=400 { expect_hat_fits(10.0.pow(2.0 + F64(step) / 100.0)) }
 }
 

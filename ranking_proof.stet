@@ -50,7 +50,7 @@ proof fn above_includes_ties(all: [Int], less: Int, more: Int) {
   claim count_above(all, less) >= count_above(all, more) + count_ties(all, more)
 }
 
-// `rank_of` puts trials in the ticket's order, and gives no two the same rank.
+// `rank_of` puts larger amounts first, and of equal amounts the earlier, so no two share a rank.
 proof fn ranks_follow_order(run: Run, a: Int, b: Int) {
   require 0 <= a < run.amounts.size, 0 <= b < run.amounts.size
   require run.amounts[a] > run.amounts[b] or (run.amounts[a] == run.amounts[b] and a < b)

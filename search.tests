@@ -17,7 +17,7 @@ fn expect_every_rank(amounts: [Int]) {
 
 test "each rank's amount is found" (amounts: List<Int>) { expect_every_rank(amounts) }
 
-test "so it is on both sides of every power of two" {
+test "each rank's amount is found on both sides of every power of two" {
   var amounts: List<Int> = [Int.min_value(), Int.max_value()]
   for bits in 0..63 {
     for near in -1..=1 { amounts.extend([(1 << bits) + near, near - (1 << bits)]) }

@@ -46,7 +46,7 @@ test "each outcome has its share of the tickets, to within one" (drawn: List<Wei
   }
 }
 
-test "odd tables are fair too" {
+test "tables with equal, zero or huge weights give each outcome its share" {
   expect_fair_shares([7])
   expect_fair_shares([5, 5, 5, 5])
   expect_fair_shares([1, 1, 1])

@@ -24,7 +24,7 @@ test "opposite values give opposite points in the same layer" (value: u64) {
   expect layer_and_point(value ^ ~u64(layers - 1)) == (layer, -x)
 }
 
-test "extreme bits give finite answers" {
+test "extreme bits give finite normal draws" {
   value = each(u64(0), 1023, 1 << 63, (1 << 63) - 1024, u64.max_value())
   words = [each(u64(0), u64.max_value()), each(u64(0), u64.max_value()), 0, 0]
   x = normal(value, attempt => if attempt == 0 { words } else { spares_for(0, attempt) })

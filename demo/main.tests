@@ -20,7 +20,7 @@ test "the tail report has the standard error and three losses" {
   ]
 }
 
-test "it leaves out whatever the run is too short for" {
+test "the tail report leaves out whatever the run is too short for" {
   (storms, lines) = each((1, 0), (2, 1), (9, 1), (10, 2), (199, 2), (200, 3), (999, 3), (1000, 4))
   labels: List<Text> = ["Standard", "1-in-10", "1-in-200", "1-in-1,000"]
   expect usual_tail_report(storms).map(line => Text(line.cut(' ').0))[..] == labels[..lines]

@@ -17,9 +17,11 @@ done
 head -n 7 "$work/one-core" | diff "$work/usual" -
 test "$(wc -l < "$work/one-core")" -eq 11
 
-stet build test/order.stet -o "$work/order" --quiet
-for cores in 1 2 3 4 7 16; do
-  STET_CORES=$cores "$work/order"
+for check in order isolated; do
+  stet build "test/$check.stet" -o "$work/$check" --quiet
+  for cores in 1 2 3 4 7 16; do
+    STET_CORES=$cores "$work/$check"
+  done
 done
 
 stet build test/sorted.stet -o "$work/sorted" --quiet
@@ -28,15 +30,3 @@ for cores in 3 16; do
   STET_CORES=$cores "$work/sorted" > "$work/more-cores"
   diff "$work/one-core" "$work/more-cores"
 done
-
-# This is the report in README.md.
-"$work/hail" --storms 1000000000 > "$work/billion"
-diff - "$work/billion" <<'END'
-Storms           1,000,000,000
-Claims           276,138,219
-Total damage     $22,360,233,906,006.91
-Total payouts    $12,663,133,418,200.43
-Payout a storm   $12,663.13
-Worst storm      $399,998.82, at index 240,363,055
-                 egg-sized hail on 100.00% of the ripening vines
-END

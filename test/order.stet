@@ -1,8 +1,6 @@
 // Checks the answers that would change with the order of the work. test/cores.sh runs this again
 // on other numbers of cores.
-import cores
 import hailstorm { Stream, Trial }
-import tasks
 import ./helpers/float_tallies { float_tally, recorded_tallies }
 
 data Refused { index: Int }
@@ -52,22 +50,8 @@ fn short_fold_fails_at_lowest(stream: Stream) -> Bool {
   false
 }
 
-fn small_total(stream: Stream) -> i128 { stream.total(100_000, (edit trial) => trial.below(100)) }
-
-// The last two run on one core, however many there are. The figure is the owner's.
-fn totals_agree(stream: Stream) -> Bool {
-  small_total(stream) == 4_953_764
-    and tasks.isolated(() => small_total(stream)) == 4_953_764
-    and cores.compute(() => small_total(stream)) == 4_953_764
-}
-
 fn main() -> u8 {
   stream = Stream.new(2027)
-  if not totals_agree(stream) {
-    Log.line("a total is wrong in main, in an isolated task or on a helper thread")
-    return 1
-  }
-
   if not short_fold_fails_at_lowest(stream) {
     Log.line("a fold whose trials 3 and 2,000 fail doesn't fail as trial 3 did")
     return 1
