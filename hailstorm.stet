@@ -7,7 +7,7 @@
 
 pub module
 
-part plain
+part runs, plain
 
 import ./amounts
 import ./forecast { Forecast, most_blocks }
@@ -55,14 +55,18 @@ const head_size = 4 * most_blocks
 type Head = [u64; head_size]
 type Ready = u64 where 4 <= it <= head_size
 
+// Whether the first `count` values of `head` are this trial's.
+spec fn Stream.starts_with(self, index: TrialIndex, head: Head, count: Int) -> Bool {
+  require count <= head_size
+
+  every i in 0..count { head[i] == @raw_at(index, u64(i)) }
+}
+
 // The last word of each counter says what it's for, so that no two uses of a key share a counter.
 // Changing these, or the order of a counter's words, would change every user's results.
 const for_values: u64 = 0
 const for_children: u64 = 1
 const for_spares: u64 = 2
-
-// Fewer blocks than this are quicker to make one at a time than as a whole group.
-const fewest_in_lanes = 24
 
 pub fn Stream.new(seed: u64) -> Stream { Stream { key: [seed, 0] } }
 
@@ -131,39 +135,6 @@ pub inline fn Stream.total<E>(
   parts.total(count, (start, end) => @total_of_part(first + start, end - start, amount))
 }
 
-inline fn Stream.total_of_part<E>(
-  self,
-  first: TrialIndex,
-  count: Int,
-  amount: pure fn(edit Trial) -> Int fails E,
-) -> i128 fails E {
-  claim if succeeds and every index in first..first + count { @amount_repeats(index, amount) } {
-    @plain_total(first, first + count, amount) == result
-  }
-
-  // Adding Ints is quicker, so `recent` takes as many amounts as it can hold.
-  var earlier = i128(0), recent = 0
-  @each_trial(first, count, (offset, edit trial) => {
-    invariant if every index in first..first + count { @amount_repeats(index, amount) } {
-      @plain_total(first, first + offset, amount) == earlier + recent
-    }
-
-    // Both of each_trial's loops go through the indexes in order.
-    prove trial.index == first + offset
-    spec fresh = trial
-    more = amount(edit trial)
-    prove amount_for(fresh, amount) == more
-    if recent.checked_add(more) is some(sum) {
-      recent = sum
-    } else {
-      earlier += recent
-      recent = more
-    }
-  })
-
-  earlier + recent
-}
-
 // Like `total`, for a tally of your own. The run is cut into parts. Each part starts with a copy of
 // `empty` and calls `add` for its trials in order, and then `join` merges the parts in order. So
 // joining `empty` to a tally should change nothing, or it's counted once for every part. To carry
@@ -192,32 +163,6 @@ pub inline fn Stream.fold<Tally: Owned + Copy, E>(
   }, join)
 }
 
-inline fn Stream.tally_of_part<Tally: Owned + Copy, E>(
-  self,
-  first: TrialIndex,
-  count: Int,
-  empty: Tally,
-  add: pure fn(edit Tally, edit Trial) fails E,
-) -> Tally fails E {
-  claim if succeeds and every index in first..first + count { @add_repeats(index, add) } {
-    identical(@plain_tally(first, first + count, empty, add), some(result))
-  }
-
-  var tally = empty
-  @each_trial(first, count, (offset, edit trial) => {
-    invariant if every index in first..first + count { @add_repeats(index, add) } {
-      identical(@plain_tally(first, first + offset, empty, add), some(tally))
-    }
-
-    spec fresh = trial
-    spec before = tally
-    add(edit tally, edit trial)
-    prove identical(tally_after(before, fresh, add), some(tally))
-  })
-
-  tally
-}
-
 // Like `total`, and also gives the mean's standard error, the tail for each return period, and up
 // to `worst` of the worst trials. In the ranking, larger amounts come first, and of equal amounts
 // the one with the lower index.
@@ -241,129 +186,6 @@ pub inline fn Stream.summarize<E>(
 
   request = summary.Request { first, count, periods, worst: min(worst, count) }
   request.answer((start, end) => @amounts_of_part(first + start, end - start, amount))
-}
-
-fn Stream.amounts_of_part<E>(
-  self,
-  first: TrialIndex,
-  count: Int,
-  amount: pure fn(edit Trial) -> Int fails E,
-) -> List<Int> fails E {
-  claim if succeeds { result.size == count }
-  claim if succeeds and every index in first..first + count { @amount_repeats(index, amount) } {
-    every k in 0..count { @lone_amount(first + k, amount) == result[k] }
-  }
-
-  var found = List.filled(count, 0)
-  @each_trial(first, count, (offset, edit trial) => {
-    invariant found.size == count
-    invariant if every index in first..first + count { @amount_repeats(index, amount) } {
-      every k in 0..offset { @lone_amount(first + k, amount) == found[k] }
-    }
-
-    prove trial.index == first + offset
-    spec fresh = trial
-    more = amount(edit trial)
-    prove amount_for(fresh, amount) == more
-    found[offset] = more
-  })
-
-  found
-}
-
-// A block is a long chain of multiplications, so a group's blocks are made side by side, before any
-// are used. That also keeps them out from between the trials' reads of large tables, so that the
-// processor can wait for more of those at once.
-//
-// `visit` is also given the number of trials before its own, for a proof to count by.
-//
-// This is `simd` so that the caller's code gets the processor's newer instructions too.
-simd fn Stream.each_trial<E>(
-  self,
-  first: TrialIndex,
-  count: Int,
-  visit: fn(Int, edit Trial) fails E,
-) fails E {
-  var group = [[u64(0); group_size]; 4], forecast = Forecast.new()
-  for done in 0..count by group_size {
-    start = first + done
-    size = min(group_size, count - done)
-    blocks = forecast.blocks
-    var draws: u64 = 0
-
-    // Short trials have a loop of their own, in which the compiler can keep a trial in registers.
-    if blocks == 1 {
-      @fill_group(start, size, 0, edit group)
-      for k in 0..size {
-        var trial = @trial_with(start + k, philox.block_in(group, k))
-        visit(done + k, edit trial)
-        draws = trial.draws_from_start()
-      }
-    } else {
-      heads = @heads(start, size, blocks)
-      for k in 0..size {
-        var trial = Trial {
-          stream: self,
-          index: start + k,
-          ready: u64(4 * blocks),
-          head: heads[k],
-          next_head: heads[k + 1],
-        }
-
-        visit(done + k, edit trial)
-        draws = trial.draws_from_start()
-      }
-    }
-
-    forecast.add(draws)
-  }
-}
-
-// A trial that jumps may have passed over its first values, so it doesn't count as drawing them.
-inline fn Trial.draws_from_start(self) -> u64 {
-  if @has_jumped { 0 } else { @position }
-}
-
-// Makes the first `blocks` blocks of each of `size` trials. There's a spare head at the end, so
-// that every trial has a next one.
-simd fn Stream.heads(self, first: TrialIndex, size: Int, blocks: Int) -> [Head; group_size + 1] {
-  require 0 < size <= group_size, size - 1 <= Int.max_value() - first, 0 <= blocks <= most_blocks
-  claim every k in 0..size { @starts_with(first + k, result[k], 4 * blocks) }
-
-  var group = [[u64(0); group_size]; 4], heads = [[u64(0); head_size]; group_size + 1]
-  for number in 0..blocks {
-    // Each pass makes every head one block longer.
-    invariant every k in 0..size { @starts_with(first + k, heads[k], 4 * number) }
-
-    @fill_group(first, size, u64(number), edit group)
-    for k in 0..group_size {
-      for word in 0..4 { heads[k][4 * number + word] = group[word][k] }
-    }
-  }
-
-  heads
-}
-
-// Whether the first `count` values of `head` are this trial's.
-spec fn Stream.starts_with(self, index: TrialIndex, head: Head, count: Int) -> Bool {
-  require count <= head_size
-
-  every i in 0..count { head[i] == @raw_at(index, u64(i)) }
-}
-
-// Makes one block for each of `size` trials.
-fn Stream.fill_group(self, first: TrialIndex, size: Int, number: u64, edit group: Group) {
-  require 0 < size <= group_size, size - 1 <= Int.max_value() - first
-  claim every k in 0..size { philox.block_in(group, k) == @block(first + k, number) }
-
-  if size >= fewest_in_lanes {
-    philox.scramble_group(@key, number, u64(first), edit group)
-  } else {
-    for k in 0..size {
-      block = @block(first + k, number)
-      for word in 0..4 { group[word][k] = block[word] }
-    }
-  }
 }
 
 inline fn Stream.block(self, index: TrialIndex, number: u64) -> Block {
