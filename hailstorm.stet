@@ -7,7 +7,7 @@
 
 pub module
 
-part runs, plain
+part runs, spares, plain
 
 import ./amounts
 import ./forecast { Forecast, most_blocks }
@@ -192,12 +192,6 @@ inline fn Stream.block(self, index: TrialIndex, number: u64) -> Block {
   philox.scramble(@key, [number, u64(index), 0, for_values])
 }
 
-// A draw that has to reject its raw value tries again with these, and not with the values that
-// follow it, so that later draws keep their positions.
-fn Stream.spares(self, index: TrialIndex, position: u64, attempt: u64) -> Block {
-  philox.scramble(@key, [position, u64(index), attempt, for_spares])
-}
-
 // Moves to any position, forward or back, in constant time.
 pub fn Trial.jump_to(edit self, position: u64) {
   claim @stream == old @stream and @index == old @index and @position == position
@@ -249,25 +243,14 @@ pub inline fn Trial.below(edit self, limit: Int) -> Int {
   claim never allocates
 
   position = @position
-  uniform.below(@raw(), limit) else @stream.slow_below(@index, position, limit)
+  uniform.below(@raw(), limit) else @stream.below_with_spares(@index, position, limit)
 }
 
 // What `below` draws at this position. It's given no Trial, so it can't depend on a trial's past.
 spec fn Stream.below_at(self, index: TrialIndex, position: u64, limit: Int) -> Int {
   require limit > 0
 
-  uniform.below(@raw_at(index, position), limit) else @slow_below(index, position, limit)
-}
-
-fn Stream.slow_below(self, index: TrialIndex, position: u64, limit: Int) -> Int {
-  require limit > 0
-  claim 0 <= result < limit
-
-  var attempt: u64 = 0
-  loop {
-    if uniform.below(@spares(index, position, attempt)[0], limit) is some(number) { return number }
-    attempt += 1
-  }
+  uniform.below(@raw_at(index, position), limit) else @below_with_spares(index, position, limit)
 }
 
 // Draws from the normal distribution with a mean of 0 and a standard deviation of 1.
@@ -278,17 +261,13 @@ pub inline fn Trial.normal(edit self) -> F64 {
 
   position = @position
   value = @raw()
-  ziggurat.quick_normal(value) else @stream.slow_normal(@index, position, value)
+  ziggurat.quick_normal(value) else @stream.normal_with_spares(@index, position, value)
 }
 
 // What `normal` draws at this position.
 spec fn Stream.normal_at(self, index: TrialIndex, position: u64) -> F64 {
   value = @raw_at(index, position)
-  ziggurat.quick_normal(value) else @slow_normal(index, position, value)
-}
-
-fn Stream.slow_normal(self, index: TrialIndex, position: u64, value: u64) -> F64 {
-  ziggurat.normal(value, attempt => @spares(index, position, attempt))
+  ziggurat.quick_normal(value) else @normal_with_spares(index, position, value)
 }
 
 // Draws a Poisson count, such as a year's number of storms when they average `rate` a year. The
@@ -303,16 +282,12 @@ pub inline fn Trial.poisson(edit self, rate: F64) -> Int {
 
   position = @position
   value = @raw()
-  @stream.poisson_from(@index, position, value, rate)
+  @stream.poisson_with_spares(@index, position, value, rate)
 }
 
 // What `poisson` draws at this position.
 spec fn Stream.poisson_at(self, index: TrialIndex, position: u64, rate: F64) -> Int {
-  @poisson_from(index, position, @raw_at(index, position), rate)
-}
-
-fn Stream.poisson_from(self, index: TrialIndex, position: u64, value: u64, rate: F64) -> Int {
-  poisson.draw(rate, value, attempt => @spares(index, position, attempt))
+  @poisson_with_spares(index, position, @raw_at(index, position), rate)
 }
 
 // Draws an index into the weights that the table was made from, in constant time.

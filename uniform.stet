@@ -1,5 +1,7 @@
 // Turns 64 random bits into uniform numbers.
 
+import ./philox { Block }
+
 // Returns the top 53 bits as a fraction. An F64 holds that many exactly, so none rounds up to 1.
 pub inline fn fraction(value: u64) -> F64 {
   claim 0.0 <= result < 1.0
@@ -32,6 +34,19 @@ pub inline fn below(value: u64, limit: Int) -> Int? {
   // The first test nearly always saves the division.
   if low < range and low < (0 -% range) % range { return none }
   Int(value.mul_high(range))
+}
+
+// Returns the answer after `below` has given none. `spares` has to give fresh bits for each
+// attempt.
+pub fn retry_below(limit: Int, spares: fn(u64) -> Block) -> Int {
+  require limit > 0
+  claim 0 <= result < limit
+
+  var attempt: u64 = 0
+  loop {
+    if below(spares(attempt)[0], limit) is some(number) { return number }
+    attempt += 1
+  }
 }
 
 // The first value that gives this answer. Its whole run is made of values that a u64 can hold.
