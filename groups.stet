@@ -18,7 +18,7 @@ const rows = group_size / lanes
 
 const low_half: u64 = 0xffff_ffff
 
-// Scrambles the counters `[number, first + k, 0, 0]`.
+// Scrambles the counters `[number, first + k, 0, for_values]`.
 pub fn scramble_group(key: Key, number: u64, first: u64, edit group: Group) {
   claim same as scramble_singly
 
@@ -33,11 +33,11 @@ pub fn scramble_group(key: Key, number: u64, first: u64, edit group: Group) {
 
 fn scramble_singly(key: Key, number: u64, first: u64, edit group: Group) {
   claim every k in 0..group_size {
-    block_in(group, k) == scramble(key, [number, first +% u64(k), 0, 0])
+    block_in(group, k) == scramble(key, [number, first +% u64(k), 0, for_values])
   }
 
   for k in 0..group_size {
-    block = scramble(key, [number, first +% u64(k), 0, 0])
+    block = scramble(key, [number, first +% u64(k), 0, for_values])
     for word in 0..4 { group[word][k] = block[word] }
   }
 }
@@ -49,9 +49,9 @@ type Schedule { keys: [Key; rounds], third_d: u64 }
 
 inline fn Schedule.new(key: Key, number: u64) -> Schedule {
   claim every index: u64 {
-    result.after(index, rounds) == scrambled(key, [number, index, 0, 0], rounds)
+    result.after(index, rounds) == scrambled(key, [number, index, 0, for_values], rounds)
   } by {
-    counter: Block = [number, index, 0, 0]
+    counter: Block = [number, index, 0, for_values]
     opening_agrees(result, key, counter)
     lane_agrees(result, key, counter, rounds)
   }
@@ -62,7 +62,7 @@ inline fn Schedule.new(key: Key, number: u64) -> Schedule {
     keys[round][1] = key[1] +% key_steps[1] *% u64(round)
   }
 
-  first_c = number.mul_high(multipliers[0]) ^ keys[0][1]
+  first_c = number.mul_high(multipliers[0]) ^ for_values ^ keys[0][1]
   second_a = first_c.mul_high(multipliers[1]) ^ keys[1][0]
   keys[1][1] ^= number *% multipliers[0]
   keys[2][0] ^= first_c *% multipliers[1]

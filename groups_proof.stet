@@ -19,10 +19,10 @@ spec fn Schedule.after(self, index: u64, round: Int) -> Block {
 
 // What the schedule mixed into its keys is what the first three rounds would have worked out.
 proof fn opening_agrees(schedule: Schedule, key: Key, counter: Block) {
-  spec first_c = counter[0].mul_high(multipliers[0]) ^ key[1]
+  spec first_c = counter[0].mul_high(multipliers[0]) ^ counter[3] ^ key[1]
   spec second_a = first_c.mul_high(multipliers[1]) ^ round_key(key, 1)[0]
 
-  require counter[2] == 0, counter[3] == 0, schedule.keys[0][0] == key[0]
+  require counter[2] == 0, schedule.keys[0][0] == key[0]
   require schedule.keys[1][1] == round_key(key, 1)[1] ^ (counter[0] *% multipliers[0])
   require schedule.keys[2][0] == round_key(key, 2)[0] ^ (first_c *% multipliers[1])
   require schedule.keys[2][1] == round_key(key, 2)[1] ^ second_a.mul_high(multipliers[0])

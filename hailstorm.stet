@@ -12,7 +12,7 @@ part runs, spares, plain
 import ./amounts
 import ./forecast { Forecast, most_blocks }
 import ./parts
-import ./philox { Block, Group, Key, group_size }
+import ./philox { Block, Group, Key, for_children, for_spares, for_values, group_size }
 import ./poisson
 import ./summary
 import ./uniform
@@ -61,12 +61,6 @@ spec fn Stream.starts_with(self, index: TrialIndex, head: Head, count: Int) -> B
 
   every i in 0..count { head[i] == @raw_at(index, u64(i)) }
 }
-
-// The last word of each counter says what it's for, so that no two uses of a key share a counter.
-// Changing these, or the order of a counter's words, would change every user's results.
-const for_values: u64 = 0
-const for_children: u64 = 1
-const for_spares: u64 = 2
 
 pub fn Stream.new(seed: u64) -> Stream { Stream { key: [seed, 0] } }
 

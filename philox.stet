@@ -6,6 +6,12 @@ part groups, groups_proof
 pub type Key = [u64; 2]
 pub type Block = [u64; 4]
 
+// The last word of each counter says what it's for, so that no two uses of a key share a counter.
+// Changing these, or the order of a counter's words, would change every user's results.
+pub const for_values: u64 = 0
+pub const for_children: u64 = 1
+pub const for_spares: u64 = 2
+
 const rounds = 10
 const multipliers: [u64; 2] = [0xd2e7_470e_e14c_6c93, 0xca5a_8263_9512_1157]
 const key_steps: [u64; 2] = [0x9e37_79b9_7f4a_7c15, 0xbb67_ae85_84ca_a73b]
