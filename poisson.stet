@@ -9,6 +9,9 @@ import ./uniform
 // Under this rate, the odds of 0 round to 1.
 const negligible_rate = 1e-17
 
+// The hat fits from a rate of 10 up, but a search is quicker until this one.
+const least_hat_rate = 30.0
+
 // Returns the count for any value. `spares` has to give fresh bits for each attempt.
 pub fn draw(rate: F64, first_value: u64, spares: fn(u64) -> Block) -> Int {
   // Arithmetic on such a rate can reach subnormal numbers, which take ten times as long.
@@ -20,17 +23,23 @@ pub fn draw(rate: F64, first_value: u64, spares: fn(u64) -> Block) -> Int {
 // This retries by calling itself, which also keeps it from being inlined in a caller's loop. The
 // compiler would move both methods' arithmetic ahead of any loop, where it would run at every rate.
 // The search's e^-rate is then subnormal, and slow, at rates such as 720.
+//
+// The methods share this function and its last call for speed too. When each has a retrying call of
+// its own, the compiler makes that a loop, and low rates take over a tenth longer.
 fn draw_from(attempt: u64, rate: F64, value: u64, spares: fn(u64) -> Block) -> Int {
   claim result >= 0
 
-  if rate < least_hat_rate and search(rate, value) is some(count) { return count }
-  words = spares(attempt)
-  if rate >= least_hat_rate and Hat.new(rate).attempt(value, words[0]) is some(count) {
-    return count
+  next_value = if rate < least_hat_rate {
+    if search(rate, value) is some(count) { return count }
+    spares(attempt)[1]
+  } else {
+    words = spares(attempt)
+    if Hat.new(rate).attempt(value, words[0]) is some(count) { return count }
+    words[1]
   }
 
   // allow(may-not-terminate): under a fifth of attempts fail, so even 50 in a row never will.
-  draw_from(attempt + 1, rate, words[1], spares)
+  draw_from(attempt + 1, rate, next_value, spares)
 }
 
 // Lays the odds of 0, 1, 2 and so on end to end, and finds the count that the value lands on.
@@ -41,7 +50,10 @@ fn search(rate: F64, value: u64) -> Int? {
   while covered <= point {
     count += 1
     odds *= rate / F64(count)
-    if covered + odds <= covered { return none }  // This is quicker to test than `==`.
+
+    // The odds are never negative, so the sum can't shrink, and this is true just when they're too
+    // small to change it. `==` would say the same, but is slower to test.
+    if covered + odds <= covered { return none }
     covered += odds
   }
 
@@ -59,9 +71,11 @@ type Hat {
   sure_share: F64,  // its v_r: within `sure_offset`, this much of the height is under the odds
 }
 
-// The hat fits from a rate of 10 up, but a search is quicker until this one.
-const least_hat_rate = 30.0
+// The paper only has a sure share for offsets that are no further from 0 than this.
 const sure_offset = 0.43
+
+// The paper centers the hat this far past the rate. It equals `sure_offset` only by chance.
+const center_shift = 0.43
 
 // With the paper's constants alone, the hat dips under the odds by 0.4% at a rate of 30.185, and
 // the sure share rises 0.6% over them at 30.86. This keeps both clear.
@@ -90,7 +104,7 @@ inline fn Hat.attempt(self, first: u64, second: u64) -> Int? {
 }
 
 inline fn Hat.place(self, offset: F64) -> F64 {
-  (2.0 * @flare / (0.5 - offset.abs()) + @spread) * offset + @rate + 0.43
+  (2.0 * @flare / (0.5 - offset.abs()) + @spread) * offset + @rate + center_shift
 }
 
 // The hat is lower where `place` moves faster, so this divides by its slope.

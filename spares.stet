@@ -2,7 +2,7 @@
 // follow it, so that later draws keep their positions.
 //
 // Each method's own module does the retrying, and a function here hands it the spares of one
-// position. These aren't `inline`, which keeps the retries out of a caller's loop.
+// position.
 part of hailstorm
 
 fn Stream.spares(self, index: TrialIndex, position: u64, attempt: u64) -> Block {
