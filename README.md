@@ -292,7 +292,7 @@ change nothing but their own trial and tally.
   ones.
 - The proofs about runs and summaries assume that your closure does the same with a trial in a run as
   with that trial alone. It has to, since the two differ only in private fields that no draw depends on,
-  but that's proved for just one sample closure. plain.stet has the exact condition.
+  but that's proved for just one sample closure. proofs/plain.stet has the exact condition.
 - They also assume that Stet's `parallel` gives a plain loop's result. That's why the number of cores
   doesn't matter.
 - They're about runs that succeed. Nothing is proved about which failure a run reports, or that it

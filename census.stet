@@ -1,10 +1,10 @@
 // Goes through a run's amounts once, and keeps a few exact sums for each of its parts.
 import parallel
-import ./amounts { Run, batch_for, count_above, count_ties, total_above }
+import ./proofs/amounts { Run, batch_for, count_above, count_ties, total_above }
 import ./parts
 import ./squares { Squares }
 
-part census_proof
+part proofs/census
 
 // Amounts are read this many at a time, so that they stay in the processor's cache.
 pub const batch_size = 2048

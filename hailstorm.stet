@@ -7,9 +7,9 @@
 
 pub module
 
-part runs, spares, plain
+part runs, spares, proofs/plain
 
-import ./amounts
+import ./proofs/amounts
 import ./forecast { Forecast, most_blocks }
 import ./parts
 import ./philox { Block, Group, Key, for_children, for_spares, for_values, group_size }

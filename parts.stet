@@ -1,7 +1,7 @@
 // Cuts a run into parts, shares them among the cores, and merges what they return.
 import parallel
 
-part parts_proof
+part proofs/parts
 
 // A fold has this many parts whatever the number of cores. It joins them in pairs, then the pairs
 // in pairs, and so on. A tally of floats depends on both, so changing either would change its

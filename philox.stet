@@ -1,7 +1,7 @@
 // The mixing function: Philox4x64-10, from Salmon, Moraes, Dror and Shaw, "Parallel Random Numbers:
 // As Easy as 1, 2, 3" (2011). It's made for simulations, and not for secrets.
 
-part groups, groups_proof
+part groups, proofs/groups
 
 pub type Key = [u64; 2]
 pub type Block = [u64; 4]

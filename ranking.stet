@@ -3,10 +3,10 @@
 // Once a rank's amount is known, a census says how many trials have more, and which part holds the
 // right one of those that tie. So only that part has to run again.
 import parallel
-import ./amounts { Run, count_above, count_ties, total_above }
+import ./proofs/amounts { Run, count_above, count_ties, total_above }
 import ./census { Census, Part, batch_size, read_batch }
 
-part ranking_proof
+part proofs/ranking
 
 // The trial at a rank, which counts from 1, and the total of the ranking up to and including it.
 pub data Place { rank: Int, offset: Int, amount: Int, total: i128 }

@@ -3,7 +3,7 @@
 // search.stet finds the amount at each rank that's wanted, census.stet counts and adds up what's
 // above those amounts, and ranking.stet picks out the trials.
 import parallel
-import ./amounts { Run, batch_for }
+import ./proofs/amounts { Run, batch_for }
 import ./census { Census }
 import ./parts
 import ./ranking { Place }

@@ -4,7 +4,7 @@
 // they are then dealt into equal columns so that no column holds more than two outcomes. It's all
 // done in whole numbers, so no ticket is lost to rounding.
 
-part weighted_proof
+part proofs/weighted
 
 const all_tickets: i128 = 1 << 64
 
