@@ -1,6 +1,9 @@
-// Rules about several calls. This file is only here for its proofs, and users can't import it.
+// Rules about several calls. This file is only here for its proofs, and users can't import it. It
+// isn't in proofs/, since Stet has a proved.stet stand for the modules in its own folder and below.
 import ./hailstorm { Stream, Summary, Trial, TrialIndex, WeightedTable, amount_for, tally_after }
 import ./parts
+
+part proofs/visits
 
 pub fn jumping_matches_stepping(stream: Stream, index: TrialIndex, position: u64) -> Bool {
   claim result
@@ -135,9 +138,6 @@ proof fn plain_totals_join<E>(
   if middle < end { plain_totals_join(stream, start, middle, end - 1, amount) }
 }
 
-// Counts the visits to one trial.
-data Watch { index: Int, visits: u64 }
-
 // No trial is left out or run twice, and none is run from outside the range.
 pub fn visits_by_fold(stream: Stream, count: Int, first: TrialIndex, index: Int) -> u64 {
   require count >= 0, count - 1 <= Int.max_value() - first
@@ -155,98 +155,4 @@ pub fn visits_by_fold(stream: Stream, count: Int, first: TrialIndex, index: Int)
   )
 
   watched.visits
-}
-
-spec fn watch_after(index: Int, start: Int, end: Int) -> Watch {
-  require Int.min_value() <= index <= Int.max_value()
-
-  Watch { index, visits: if start <= index < end { 1 } else { 0 } }
-}
-
-spec fn counts_visits(
-  add: pure fn(edit Watch, edit Trial),
-  join: pure fn(edit Watch, take Watch),
-) -> Bool {
-  adds_visits = every watch: Watch {
-    every trial: Trial {
-      tally_after(watch, trial, add) == Watch {
-        index: watch.index,
-        visits: watch.visits +% if trial.index == watch.index { 1 } else { 0 },
-      }
-    }
-  }
-
-  adds_visits and every early: Watch {
-    every later: Watch {
-      parts.paired(early, later, join)
-        == Watch { index: early.index, visits: early.visits +% later.visits }
-    }
-  }
-}
-
-// A claim can't write a closure that edits, so this gives those two their names.
-fn watched_fold(
-  stream: Stream,
-  count: Int,
-  first: TrialIndex,
-  index: Int,
-  add: pure fn(edit Watch, edit Trial),
-  join: pure fn(edit Watch, take Watch),
-) -> Watch {
-  require count >= 0, count - 1 <= Int.max_value() - first
-  claim result == watch_after(index, first, first + count)
-
-  proof parts_count_visits(stream, count, first, index, 0, 1024, add, join)
-  stream.fold(count, Watch { index, visits: 0 }, add, join, first)
-}
-
-proof fn parts_count_visits(
-  stream: Stream,
-  count: Int,
-  first: TrialIndex,
-  index: Int,
-  part: Int,
-  size: Int,
-  add: pure fn(edit Watch, edit Trial),
-  join: pure fn(edit Watch, take Watch),
-) {
-  require count >= 0, count - 1 <= Int.max_value() - first, counts_visits(add, join)
-  require 0 <= part, part + size <= 1024, [1, 2, 4, 8, 16, 32, 64, 128, 256, 512, 1024].has(size)
-  decreases size
-  claim parts.joined(
-    stream.plain_parts(first, count, Watch { index, visits: 0 }, add),
-    part,
-    size,
-    join,
-  ) == watch_after(index, first + count * part / 1024, first + count * (part + size) / 1024)
-
-  if size > 1 {
-    parts_count_visits(stream, count, first, index, part, size / 2, add, join)
-    parts_count_visits(stream, count, first, index, part + size / 2, size / 2, add, join)
-  } else {
-    part_counts_visits(
-      stream,
-      index,
-      first + count * part / 1024,
-      first + count * (part + 1) / 1024,
-      add,
-      join,
-    )
-  }
-}
-
-proof fn part_counts_visits(
-  stream: Stream,
-  index: Int,
-  start: Int,
-  end: Int,
-  add: pure fn(edit Watch, edit Trial),
-  join: pure fn(edit Watch, take Watch),
-) {
-  require 0 <= start <= end <= Int.max_value() + 1, counts_visits(add, join)
-  decreases end - start
-  claim stream.plain_tally(start, end, Watch { index, visits: 0 }, add)
-    == watch_after(index, start, end)
-
-  if start < end { part_counts_visits(stream, index, start, end - 1, add, join) }
 }
