@@ -11,7 +11,7 @@ part runs, spares, proofs/plain
 
 import ./proofs/amounts
 import ./forecast { Forecast, most_blocks }
-import ./parts
+import ./parts { promised_parts }
 import ./philox { Block, Group, Key, for_children, for_spares, for_values, group_size }
 import ./poisson
 import ./summary
@@ -148,7 +148,10 @@ pub inline fn Stream.fold<Tally: Owned + Copy, E>(
 
   // Each part adds its trials once and in order, as if they were run alone.
   claim if succeeds and every index in first..first + count { @add_repeats(index, add) } {
-    identical(parts.joined(@plain_parts(first, count, empty, add), 0, 1024, join), some(result))
+    identical(
+      parts.joined(@plain_parts(first, count, empty, add), 0, promised_parts, join),
+      some(result),
+    )
   }
 
   parts.fold(count, (start, end) => {

@@ -27,7 +27,7 @@ pub inline fn fold<Tally: Owned + Copy, E>(
   claim if succeeds {
     every tallies: List<Tally?> {
       if are_made_by(tallies, count, tally_of) {
-        identical(joined(tallies, 0, 1024, join), some(result))
+        identical(joined(tallies, 0, promised_parts, join), some(result))
       }
     }
   }
@@ -48,7 +48,7 @@ fn fold_range<Tally: Owned + Copy, E>(
   join: pure fn(edit Tally, take Tally),
 ) -> Box<Tally> fails E {
   decreases parts
-  claim if succeeds and 0 <= first_part < first_part + parts <= 1024 {
+  claim if succeeds and 0 <= first_part < first_part + parts <= promised_parts {
     every tallies: List<Tally?> {
       if are_made_by(tallies, count, tally_of) {
         identical(joined(tallies, first_part, parts, join), some(result.value))

@@ -1,7 +1,7 @@
 // The plain version keeps every part's tally until all are done.
 fn plain_fold(count: Int) -> Text {
-  parallel.fold(1024, 1024, Text(), (edit text, part) => {
-    text.add("{i128(count) * part / 1024}..{i128(count) * (part + 1) / 1024}")
+  parallel.fold(promised_parts, promised_parts, Text(), (edit text, part) => {
+    text.add("{i128(count) * part / promised_parts}..{i128(count) * (part + 1) / promised_parts}")
   }, bracket)
 }
 

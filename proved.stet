@@ -1,7 +1,7 @@
 // Rules about several calls. This file is only here for its proofs, and users can't import it. It
 // isn't in proofs/, since Stet has a proved.stet stand for the modules in its own folder and below.
 import ./hailstorm { Stream, Summary, Trial, TrialIndex, WeightedTable, amount_for, tally_after }
-import ./parts
+import ./parts { promised_parts }
 
 part proofs/visits
 
@@ -76,7 +76,7 @@ pub fn fold_of_floats<E>(
   require count >= 0, count - 1 <= Int.max_value() - first
   claim if succeeds and every index in first..first + count { stream.add_repeats(index, add) } {
     identical(
-      parts.joined(stream.plain_parts(first, count, empty, add), 0, 1024, join),
+      parts.joined(stream.plain_parts(first, count, empty, add), 0, promised_parts, join),
       some(result),
     )
   }

@@ -107,7 +107,7 @@ test "a total is that of a plain loop, however it's split into batches" (
 
 test "a long run's total is that of a plain loop" {
   // Each part has full groups and a partial one.
-  count = 1024 * (group_size + 5) + 7
+  count = promised_parts * (group_size + 5) + 7
   expect Stream.new(1).total(count, damage, 11) == plain_total(Stream.new(1), 11, count)
 }
 
@@ -140,9 +140,9 @@ fn plain_fold<Tally: Owned + Copy>(
   join: fn(edit Tally, take Tally),
   first: TrialIndex,
 ) -> Tally {
-  var tallies = List.filled(1024, empty)
-  for part in 0..1024 {
-    for offset in count * part / 1024..count * (part + 1) / 1024 {
+  var tallies = List.filled(promised_parts, empty)
+  for part in 0..promised_parts {
+    for offset in count * part / promised_parts..count * (part + 1) / promised_parts {
       var trial = stream.trial(first + offset)
       add(edit tallies[part], edit trial)
     }

@@ -43,18 +43,26 @@ proof fn sums_join(amounts: Amounts, start: Int, middle: Int, end: Int) {
   if middle < end { sums_join(amounts, start, middle, end - 1) }
 }
 
-// Whether `tallies` has what `tally_of` returns for each of a fold's parts. The 1,024 is written
-// out, so that a change to `parts_per_fold` breaks the proof.
+// The number of parts that a fold's claims promise. The code has its own `parts_per_fold`, so that
+// a change to that breaks the proof.
+pub const promised_parts = 1024
+
+// How many of a fold's trials come before this part. The code has its own `trials_before`.
+pub spec fn part_start(count: Int, part: Int) -> Int { count * part / promised_parts }
+
+// Whether `tallies` has what `tally_of` returns for each of a fold's parts.
 pub spec fn are_made_by<Tally: Owned + Copy, E>(
   tallies: [Tally?],
   count: Int,
   tally_of: pure fn(Int, Int) -> Tally fails E,
 ) -> Bool {
-  0 <= count <= Int.max_value() and tallies.size == 1024 and every part in 0..1024 {
-    if tally_for(count * part / 1024, count * (part + 1) / 1024, tally_of) is some(tally) {
-      identical(tallies[part], some(tally))
+  0 <= count <= Int.max_value()
+    and tallies.size == promised_parts
+    and every part in 0..promised_parts {
+      if tally_for(part_start(count, part), part_start(count, part + 1), tally_of) is some(tally) {
+        identical(tallies[part], some(tally))
+      }
     }
-  }
 }
 
 fn tally_for<Tally: Owned + Copy, E>(

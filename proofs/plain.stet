@@ -133,7 +133,7 @@ internal spec fn Stream.plain_tally<Tally: Owned + Copy, E>(
   @add_lone(try @plain_tally(start, end - 1, empty, add), end - 1, add)
 }
 
-// The tallies of a fold's 1,024 parts.
+// The tallies of a fold's parts.
 internal spec fn Stream.plain_parts<Tally: Owned + Copy, E>(
   self,
   first: Int,
@@ -141,7 +141,12 @@ internal spec fn Stream.plain_parts<Tally: Owned + Copy, E>(
   empty: Tally,
   add: pure fn(edit Tally, edit Trial) fails E,
 ) -> List<Tally?> {
-  range_list(0, 1024).map(
-    part => @plain_tally(first + count * part / 1024, first + count * (part + 1) / 1024, empty, add)
+  range_list(0, promised_parts).map(
+    part => @plain_tally(
+      first + parts.part_start(count, part),
+      first + parts.part_start(count, part + 1),
+      empty,
+      add,
+    )
   )
 }

@@ -45,7 +45,7 @@ fn watched_fold(
   require count >= 0, count - 1 <= Int.max_value() - first
   claim result == watch_after(index, first, first + count)
 
-  proof joins_keep_count(stream, count, first, index, 0, 1024, add, join)
+  proof joins_keep_count(stream, count, first, index, 0, promised_parts, add, join)
   stream.fold(count, Watch { index, visits: 0 }, add, join, first)
 }
 
@@ -61,27 +61,20 @@ proof fn joins_keep_count(
   join: pure fn(edit Watch, take Watch),
 ) {
   require count >= 0, count - 1 <= Int.max_value() - first, counts_visits(add, join)
-  require 0 <= part, part + size <= 1024, [1, 2, 4, 8, 16, 32, 64, 128, 256, 512, 1024].has(size)
+  require 0 <= part, part + size <= promised_parts
+  require [1, 2, 4, 8, 16, 32, 64, 128, 256, 512, promised_parts].has(size)
   decreases size
-  claim parts.joined(
-    stream.plain_parts(first, count, Watch { index, visits: 0 }, add),
-    part,
-    size,
-    join,
-  ) == watch_after(index, first + count * part / 1024, first + count * (part + size) / 1024)
+
+  spec tallies = stream.plain_parts(first, count, Watch { index, visits: 0 }, add)
+  spec start = first + parts.part_start(count, part)
+  spec end = first + parts.part_start(count, part + size)
+  claim parts.joined(tallies, part, size, join) == watch_after(index, start, end)
 
   if size > 1 {
     joins_keep_count(stream, count, first, index, part, size / 2, add, join)
     joins_keep_count(stream, count, first, index, part + size / 2, size / 2, add, join)
   } else {
-    adds_keep_count(
-      stream,
-      index,
-      first + count * part / 1024,
-      first + count * (part + 1) / 1024,
-      add,
-      join,
-    )
+    adds_keep_count(stream, index, start, end, add, join)
   }
 }
 
