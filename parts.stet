@@ -95,8 +95,25 @@ fn join_boxes<Tally: Owned + Copy>(
 
 fn trials_before(part: Int, count: Int) -> Int { Int(i128(count) * part / parts_per_fold) }
 
-// Adds up the sums of the parts of `0..count`. Whole numbers add up the same however they're cut,
-// so a short run has fewer parts than a fold's, and none is empty.
+// Where a total or a summary cuts `0..count`. Whole numbers add up the same however they're cut, so
+// a short run has fewer parts than a fold's, and none is empty.
+type Cuts { count: Int, parts: Int, part_size: Int }
+  claim @parts > 0 and @part_size > 0 and (@parts - 1) * @part_size < @count
+
+inline fn Cuts.of(count: Int) -> Cuts {
+  require count > 0
+
+  part_size = count.ceil_div((count / small_part).clamp(fewest_parts, parts_per_fold))
+  Cuts { count, parts: count.ceil_div(part_size), part_size }
+}
+
+// Part k runs from `bound(k)` to `bound(k + 1)`.
+inline fn Cuts.bound(self, k: Int) -> Int {
+  if k < @parts { k * @part_size } else { @count }
+}
+
+// Adds up the sums of the parts of `0..count`. It doesn't call `bounds`, whose list would be one
+// more allocation in every short run.
 pub inline fn total<E>(count: Int, sum_of: pure fn(Int, Int) -> i128 fails E) -> i128 fails E {
   require count >= 0
 
@@ -109,27 +126,21 @@ pub inline fn total<E>(count: Int, sum_of: pure fn(Int, Int) -> i128 fails E) ->
 
   if count == 0 { return 0 }
 
-  size = part_size(count)
-  sums = parallel.filled_by(count.ceil_div(size), part => {
-    start = part * size
-    sum_of(start, start + min(size, count - start))
-  })
-
-  prove every part in 0..sums.size { 0 <= part * size < count }
-  prove every part in 0..sums.size {
-    sum_for(part * size, part * size + min(size, count - part * size), sum_of) == sums[part]
-  }
+  cuts = Cuts.of(count)
+  sums = parallel.filled_by(cuts.parts, k => sum_of(cuts.bound(k), cuts.bound(k + 1)))
+  prove every k in 0..cuts.parts { 0 <= cuts.bound(k) < cuts.bound(k + 1) <= count }
+  prove every k in 0..sums.size { sum_for(cuts.bound(k), cuts.bound(k + 1), sum_of) == sums[k] }
 
   var all = i128(0)
-  for part, sum in sums {
-    spec start = min(part * size, count)
+  for k, sum in sums {
+    spec start = cuts.bound(k)
 
     invariant every amounts: Amounts {
       if amounts.are_added_by(count, sum_of) { amounts.sum(0, start) == all }
     }
 
-    prove 0 <= part * size < count
-    spec end = part * size + min(size, count - part * size)
+    spec end = cuts.bound(k + 1)
+    prove 0 <= start < end <= count
     prove sum_for(start, end, sum_of) == sum
     prove every amounts: Amounts {
       if amounts.are_added_by(count, sum_of) { amounts.sum(0, end) == all + sum }
@@ -144,19 +155,14 @@ pub inline fn total<E>(count: Int, sum_of: pure fn(Int, Int) -> i128 fails E) ->
   all
 }
 
-fn part_size(count: Int) -> Int {
-  count.ceil_div((count / small_part).clamp(fewest_parts, parts_per_fold))
-}
-
-// Cuts `0..count` as a total does. Part k runs from `result[k]` to `result[k + 1]`.
+// Lists the cuts of `0..count`. Part k runs from `result[k]` to `result[k + 1]`.
 pub fn bounds(count: Int) -> List<Int> {
   require count > 0
   claim are_bounds(result, count)
 
-  size = part_size(count)
-  starts = List.filled_by(count.ceil_div(size), part => part * size)
-  prove every part in 0..starts.size { 0 <= part * size < count }
-  starts + [count]
+  cuts = Cuts.of(count)
+  prove every k in 0..cuts.parts { 0 <= cuts.bound(k) < cuts.bound(k + 1) <= count }
+  List.filled_by(cuts.parts + 1, k => cuts.bound(k))
 }
 
 pub spec fn are_bounds(cuts: [Int], count: Int) -> Bool {
