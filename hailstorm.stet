@@ -9,11 +9,11 @@ pub module
 
 part runs, spares, proofs/plain
 
-import ./proofs/amounts
 import ./forecast { Forecast, most_blocks }
 import ./parts { promised_parts }
 import ./philox { Block, Group, Key, for_children, for_spares, for_values, group_size }
 import ./poisson
+import ./proofs/amounts
 import ./summary
 import ./uniform
 import ./weighted
@@ -120,7 +120,7 @@ pub inline fn Stream.total<E>(
   } by {
     prove every start in 0..=count {
       every end in start..=count {
-        @lone_amounts(first, count, amount).sum(start, end)
+        @plain_run(first, count, amount).sum(start, end)
           == @plain_total(first + start, first + end, amount)
       }
     }

@@ -1,5 +1,6 @@
 // Cuts a run into parts, shares them among the cores, and merges what they return.
 import parallel
+import ./proofs/amounts { Run }
 
 part proofs/parts
 
@@ -119,8 +120,8 @@ pub inline fn total<E>(count: Int, sum_of: pure fn(Int, Int) -> i128 fails E) ->
 
   // However the run is cut, each trial's amount is added once.
   claim if succeeds {
-    every amounts: Amounts {
-      if amounts.are_added_by(count, sum_of) { amounts.sum(0, count) == result }
+    every run: Run {
+      if is_added_by(run, count, sum_of) { run.sum(0, count) == result }
     }
   }
 
@@ -135,18 +136,18 @@ pub inline fn total<E>(count: Int, sum_of: pure fn(Int, Int) -> i128 fails E) ->
   for k, sum in sums {
     spec start = cuts.bound(k)
 
-    invariant every amounts: Amounts {
-      if amounts.are_added_by(count, sum_of) { amounts.sum(0, start) == all }
+    invariant every run: Run {
+      if is_added_by(run, count, sum_of) { run.sum(0, start) == all }
     }
 
     spec end = cuts.bound(k + 1)
     prove 0 <= start < end <= count
     prove sum_for(start, end, sum_of) == sum
-    prove every amounts: Amounts {
-      if amounts.are_added_by(count, sum_of) { amounts.sum(0, end) == all + sum }
+    prove every run: Run {
+      if is_added_by(run, count, sum_of) { run.sum(0, end) == all + sum }
     } by {
-      prove amounts.sum(start, end) == sum
-      sums_join(amounts, 0, start, end)
+      prove run.sum(start, end) == sum
+      sums_join(run, 0, start, end)
     }
 
     all += sum

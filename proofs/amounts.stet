@@ -1,7 +1,17 @@
-// What the claims about a summary are stated in. Only proofs use this.
+// What the claims about a total and a summary are stated in. Only proofs use this.
 
-// All the amounts of a run, which the code never holds. The trials are numbered from 0.
-pub spec data Run { amounts: List<Int> }
+// All the amounts of a run, which the code never holds. The trials are numbered from 0. One that
+// fails or never ends is missing, and has a 0 in place of its amount.
+pub spec data Run { amounts: List<Int>, is_missing: List<Bool> }
+
+// The sum of the amounts in `start..end`, if none is missing.
+pub spec fn Run.sum(self, start: Int, end: Int) -> Int? {
+  decreases end - start
+
+  if end <= start { return 0 }
+  if try @is_missing.get(end - 1) { return none }
+  (try @sum(start, end - 1)) + (try @amounts.get(end - 1))
+}
 
 // Whether `amounts_in` is right about every range of the run that it returns amounts for.
 pub spec fn Run.is_read_by<E>(self, amounts_in: pure fn(Int, Int) -> List<Int> fails E) -> Bool {

@@ -1,28 +1,16 @@
 // What the claims about parts are stated in. Only proofs use this.
 part of parts
 
-// An amount for each of a run's trials, or none for one that fails.
-pub spec data Amounts { items: List<Int?> }
-
-// The sum of those in `start..end`, if none is missing.
-pub spec fn Amounts.sum(self, start: Int, end: Int) -> Int? {
-  decreases end - start
-
-  if end <= start { return 0 }
-  last = try @items.get(end - 1)
-  (try @sum(start, end - 1)) + (try last)
-}
-
 // Whether `sum_of` is right about every part of `0..count` that it returns a sum for.
-pub spec fn Amounts.are_added_by<E>(
-  self,
+pub spec fn is_added_by<E>(
+  run: Run,
   count: Int,
   sum_of: pure fn(Int, Int) -> i128 fails E,
 ) -> Bool {
   every start: Int {
     every end: Int {
       if 0 <= start < end <= count and sum_for(start, end, sum_of) is some(sum) {
-        @sum(start, end) == sum
+        run.sum(start, end) == sum
       }
     }
   }
@@ -33,14 +21,14 @@ fn sum_for<E>(start: Int, end: Int, sum_of: pure fn(Int, Int) -> i128 fails E) -
   sum_of(start, end) catch _ { return none }
 }
 
-proof fn sums_join(amounts: Amounts, start: Int, middle: Int, end: Int) {
+proof fn sums_join(run: Run, start: Int, middle: Int, end: Int) {
   require start <= middle <= end
   decreases end - middle
-  claim if amounts.sum(start, middle) is some(early) and amounts.sum(middle, end) is some(late) {
-    amounts.sum(start, end) == early + late
+  claim if run.sum(start, middle) is some(early) and run.sum(middle, end) is some(late) {
+    run.sum(start, end) == early + late
   }
 
-  if middle < end { sums_join(amounts, start, middle, end - 1) }
+  if middle < end { sums_join(run, start, middle, end - 1) }
 }
 
 // The number of parts that a fold's claims promise. The code has its own `parts_per_fold`, so that

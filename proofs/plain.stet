@@ -51,15 +51,6 @@ internal spec fn Stream.plain_total<E>(
   (try @plain_total(start, end - 1, amount)) + (try @lone_amount(end - 1, amount))
 }
 
-spec fn Stream.lone_amounts<E>(
-  self,
-  first: Int,
-  count: Int,
-  amount: pure fn(edit Trial) -> Int fails E,
-) -> parts.Amounts {
-  parts.Amounts { items: range_list(0, count).map(offset => @lone_amount(first + offset, amount)) }
-}
-
 // The lone trials' amounts. A summary that succeeds has run every trial, so none is missing.
 spec fn Stream.plain_run<E>(
   self,
@@ -69,6 +60,7 @@ spec fn Stream.plain_run<E>(
 ) -> amounts.Run {
   amounts.Run {
     amounts: range_list(0, count).map(offset => @lone_amount(first + offset, amount) else 0),
+    is_missing: range_list(0, count).map(offset => @lone_amount(first + offset, amount) is none),
   }
 }
 
