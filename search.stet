@@ -22,7 +22,7 @@ const parts_per_pass = 32
 data Window { low: Int, bits: Int }
 
 // The window that holds a wanted amount, and its rank among the trials in that window.
-data Target { window: Window, rank: Int }
+data Bracket { window: Window, rank: Int }
 
 // Returns the amount at each rank. The largest has rank 1.
 pub fn losses<E>(
@@ -34,23 +34,23 @@ pub fn losses<E>(
 
   if ranks.is_empty() { return [] }
   rough = Histogram.of(count, 2 * rough_bins_per_sign, amounts_in, count_roughly)
-  var targets = ranks.map(rank => {
+  var brackets = ranks.map(rank => {
     (bin, rest) = rough.find(rank, 2 * rough_bins_per_sign)
-    Target { window: rough_window(bin), rank: rest }
+    Bracket { window: rough_window(bin), rank: rest }
   })
 
-  while targets.any(target => target.window.bits > 0) {
-    grid = Grid.of(targets)
+  while brackets.any(bracket => bracket.window.bits > 0) {
+    grid = Grid.of(brackets)
     fine = Histogram.of(count, grid.bins(), amounts_in, (edit counts, batch) => {
       grid.count(edit counts, batch)
     })
 
-    for edit target in targets {
-      if target.window.bits > 0 { target = grid.narrow(target, fine) }
+    for edit bracket in brackets {
+      if bracket.window.bits > 0 { bracket = grid.narrow(bracket, fine) }
     }
   }
 
-  targets.map(target => target.window.low)
+  brackets.map(bracket => bracket.window.low)
 }
 
 // `from[bin]` is the number of amounts in that bin and all higher ones. It ends with a spare 0.
@@ -112,8 +112,8 @@ fn Window.high(self) -> Int { @low + ((1 << @bits) - 1) }
 // The bins of a later pass. Each window has 2^step of them, and a narrow one doesn't use them all.
 type Grid { windows: List<Window>, highs: List<Int>, step: Int }
 
-fn Grid.of(targets: [Target]) -> Grid {
-  var windows = targets.map(target => target.window).filter(window => window.bits > 0)
+fn Grid.of(brackets: [Bracket]) -> Grid {
+  var windows = brackets.map(bracket => bracket.window).filter(window => window.bits > 0)
   windows.sort_by_int(window => window.low)
   windows.dedup()
   step = (budget_bits - (windows.size - 1).bit_width()).clamp(least_step, most_step)
@@ -134,9 +134,9 @@ fn Grid.count(self, edit counts: [Int], batch: [Int]) {
   }
 }
 
-fn Grid.narrow(self, target: Target, counted: Histogram) -> Target {
-  first_bin = @highs.partition_point(high => high < target.window.low) << @step
-  (bin, rank) = counted.find(target.rank, first_bin + (1 << @step))
-  bits = @bits_left(target.window)
-  Target { window: Window { low: target.window.low + ((bin - first_bin) << bits), bits }, rank }
+fn Grid.narrow(self, bracket: Bracket, counted: Histogram) -> Bracket {
+  first_bin = @highs.partition_point(high => high < bracket.window.low) << @step
+  (bin, rank) = counted.find(bracket.rank, first_bin + (1 << @step))
+  bits = @bits_left(bracket.window)
+  Bracket { window: Window { low: bracket.window.low + ((bin - first_bin) << bits), bits }, rank }
 }

@@ -28,7 +28,7 @@ test "each rank's amount is found on both sides of every power of two" {
 
 // These give the step, and then the number of bins.
 fn grid_for(windows: Int) -> (Int, Int) {
-  grid = Grid.of(List.filled_by(windows, k => Target { window: rough_window(k), rank: 1 }))
+  grid = Grid.of(List.filled_by(windows, k => Bracket { window: rough_window(k), rank: 1 }))
   (grid.step, grid.bins())
 }
 

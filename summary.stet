@@ -94,10 +94,10 @@ fn all_amounts<E>(count: Int, amounts_in: pure fn(Int, Int) -> List<Int> fails E
     batch_for(bounds[k], bounds[k + 1], amounts_in) == batches[k]
   }
 
-  joined(batches, bounds)
+  end_to_end(batches, bounds)
 }
 
-fn joined(batches: [List<Int>], bounds: [Int]) -> List<Int> {
+fn end_to_end(batches: [List<Int>], bounds: [Int]) -> List<Int> {
   claim every run: Run {
     if are_batches_of(run, batches, bounds) { result == run.amounts }
   }
