@@ -1,13 +1,11 @@
 // Goes through a run's amounts once, and keeps a few exact sums for each of its parts.
 import parallel
-import ./proofs/amounts { Run, batch_for, count_above, count_ties, total_above }
+import ./batches { Batches }
 import ./parts
+import ./proofs/amounts { Run, count_above, count_ties, total_above }
 import ./squares { Squares }
 
 part proofs/census
-
-// Amounts are read this many at a time, so that they stay in the processor's cache.
-pub const batch_size = 2048
 
 // Each of the parts has a Level for each of the `losses`, which are in ascending order.
 pub data Census { losses: List<Int>, bounds: List<Int>, parts: List<Part> }
@@ -40,23 +38,6 @@ pub spec fn Level.is_of(self, amounts: [Int], loss: Int) -> Bool {
   @above == count_above(amounts, loss)
     and @above_total == total_above(amounts, loss)
     and @ties == count_ties(amounts, loss)
-}
-
-// A loop reads through this, so that its proof needn't look inside `is_read_by`.
-pub fn read_batch<E>(
-  start: Int,
-  end: Int,
-  amounts_in: pure fn(Int, Int) -> List<Int> fails E,
-) -> List<Int> fails E {
-  claim if succeeds {
-    every run: Run {
-      if 0 <= start < end <= run.amounts.size <= Int.max_value() and run.is_read_by(amounts_in) {
-        run.has_batch(start, end, result)
-      }
-    }
-  }
-
-  amounts_in(start, end)
 }
 
 pub fn Census.of<E>(
@@ -110,37 +91,27 @@ fn Part.of<E>(
     }
   }
 
-  var bands = List.filled(losses.size, Band {}), squares = Squares.zero(), at = start
+  var bands = List.filled(losses.size, Band {}), squares = Squares.zero()
+  var batches = Batches { at: start, end }
   spec var seen: List<Int> = []
-  while at < end {
-    invariant if is_sound { start <= at <= end and are_bands_of(bands, losses, seen) }
+  while batches.next(amounts_in) is some(batch) {
+    invariant batches.end == end
+    invariant if is_sound {
+      start <= batches.at <= end and are_bands_of(bands, losses, seen)
+    }
+
     invariant every run: Run {
       if is_sound and end <= run.amounts.size <= Int.max_value() and run.is_read_by(amounts_in) {
-        run.has_batch(start, at, seen)
+        run.has_batch(start, batches.at, seen)
       }
     }
 
-    next = at + min(batch_size, end - at)
-    batch = read_batch(at, next, amounts_in)
-    add_to_bands(edit bands, losses, batch, proof_only(seen))
-    spec seen += batch
-    squares.add(Squares.of(batch))
-    at = next
+    add_to_bands(edit bands, losses, batch.amounts, proof_only(seen))
+    spec seen += batch.amounts
+    squares.add(Squares.of(batch.amounts))
   }
 
-  var levels = List.filled(losses.size, Level { above: 0, above_total: 0, ties: 0 })
-  var above = 0, total = i128(0)
-  for number in reverse 0..bands.size {
-    invariant above == counts_from(bands, number) and total == totals_from(bands, number)
-    invariant if is_sound {
-      every k in number..levels.size { levels[k].is_of(seen, losses[k]) }
-    }
-
-    levels[number] = Level { above, above_total: total, ties: bands[number].ties }
-    above += bands[number].count
-    total += bands[number].total
-  }
-
+  (levels, total) = add_up(bands)
   Part { start, end, total, squares, levels }
 }
 
@@ -163,4 +134,23 @@ fn add_to_bands(edit bands: [Band], losses: [Int], batch: [Int], earlier: ProofO
       one_more(before, bands, losses, earlier + batch[..k], amount, number)
     }
   }
+}
+
+// Returns the level at each band's loss, and the total of all the bands.
+fn add_up(bands: [Band]) -> (List<Level>, i128) {
+  claim result.0.size == bands.size and result.1 == totals_from(bands, 0)
+  claim every k, level in result.0 { level.follows_from(bands, k) }
+
+  var levels = List.filled(bands.size, Level { above: 0, above_total: 0, ties: 0 })
+  var above = 0, total = i128(0)
+  for number in reverse 0..bands.size {
+    invariant above == counts_from(bands, number) and total == totals_from(bands, number)
+    invariant every k in number..levels.size { levels[k].follows_from(bands, k) }
+
+    levels[number] = Level { above, above_total: total, ties: bands[number].ties }
+    above += bands[number].count
+    total += bands[number].total
+  }
+
+  (levels, total)
 }

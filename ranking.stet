@@ -3,8 +3,9 @@
 // Once a rank's amount is known, a census says how many trials have more, and which part holds the
 // right one of those that tie. So only that part has to run again.
 import parallel
+import ./batches { Batches }
+import ./census { Census, Part }
 import ./proofs/amounts { Run, count_above, count_ties, total_above }
-import ./census { Census, Part, batch_size, read_batch }
 
 part proofs/ranking
 
@@ -100,18 +101,16 @@ fn places_in<E>(
   }
 
   var targets = all.filter(target => target.part_start == part.start)
-  var found = List<Place>(), at = part.start
-  while at < part.end and found.size < targets.size {
-    invariant part.start <= at
+  var found = List<Place>(), batches = Batches { at: part.start, end: part.end }
+  while found.size < targets.size and batches.next(amounts_in) is some(batch) {
+    invariant part.start <= batches.at and batches.end == part.end
     invariant every run: Run {
       if are_ready(all, part, run) and run.is_read_by(amounts_in) {
-        are_right_at(at, targets, found, run)
+        are_right_at(batches.at, targets, found, run)
       }
     }
 
-    next = at + min(batch_size, part.end - at)
-    look_for(edit targets, at, read_batch(at, next, amounts_in), edit found)
-    at = next
+    look_for(edit targets, batch.start, batch.amounts, edit found)
   }
 
   found
@@ -201,13 +200,11 @@ fn up_to_in<E>(
   counts = part.levels[level]
   if counts.above == 0 and (counts.ties == 0 or part.start > last.offset) { return [] }
 
-  var found = List<(Int, Int)>(), at = part.start
-  while at < part.end {
-    invariant part.start <= at
+  var found = List<(Int, Int)>(), batches = Batches { at: part.start, end: part.end }
+  while batches.next(amounts_in) is some(batch) {
+    invariant part.start <= batches.at and batches.end == part.end
 
-    next = at + min(batch_size, part.end - at)
-    keep_up_to(last, at, read_batch(at, next, amounts_in), edit found)
-    at = next
+    keep_up_to(last, batch.start, batch.amounts, edit found)
   }
 
   found

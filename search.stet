@@ -3,7 +3,7 @@
 // The first pass counts every amount in a bin, which says which bin each rank is in. Each later
 // pass cuts just those bins into finer ones, until they hold one amount each.
 import parallel
-import ./census { batch_size }
+import ./batches { batch_size }
 
 // The first pass tells amounts apart by their sign, their length and this many leading bits.
 const leading_bits = 12

@@ -3,9 +3,9 @@
 // search.stet finds the amount at each rank that's wanted, census.stet counts and adds up what's
 // above those amounts, and ranking.stet picks out the trials.
 import parallel
-import ./proofs/amounts { Run, batch_for }
 import ./census { Census }
 import ./parts
+import ./proofs/amounts { Run, batch_for }
 import ./ranking { Place }
 import ./search
 import ./squares { Squares }

@@ -29,6 +29,15 @@ spec fn totals_from(bands: [Band], first: Int) -> Int {
   if 0 <= first < bands.size { bands[first].total + totals_from(bands, first + 1) } else { 0 }
 }
 
+// Whether this level has what's in the bands after the k-th, and that one's ties.
+spec fn Level.follows_from(self, bands: [Band], k: Int) -> Bool {
+  require 0 <= k < bands.size
+
+  @above == counts_from(bands, k + 1)
+    and @above_total == totals_from(bands, k + 1)
+    and @ties == bands[k].ties
+}
+
 spec fn are_bands_of(bands: [Band], losses: [Int], amounts: [Int]) -> Bool {
   bands.size == losses.size
     and totals_from(bands, 0) == amounts.sum()
