@@ -6,6 +6,7 @@ import parallel
 import ./batches { Batches }
 import ./census { Census, Part }
 import ./proofs/amounts { Run, count_above, count_ties, total_above }
+import ./summary { WorstTrial }
 
 part proofs/ranking
 
@@ -164,35 +165,38 @@ fn Target.look_in(edit self, start: Int, batch: [Int]) -> Place? {
   none
 }
 
-// Returns the ranking up to and including `last`, as each trial's offset and amount.
+// Returns the ranking up to and including `last`, for a run whose first trial has the index
+// `first`.
 pub fn up_to<E>(
   counted: Census,
+  first: Int,
   last: Place,
   amounts_in: pure fn(Int, Int) -> List<Int> fails E,
-) -> List<(Int, Int)> fails E {
+) -> List<WorstTrial> fails E {
   claim if succeeds { result.size == last.rank }
   claim if succeeds {
     every run: Run {
       if counted.is_of(run) and run.is_read_by(amounts_in) and last.is_in(run) {
-        starts_ranking(result, run)
+        starts_ranking(result, run, first)
       }
     }
   }
 
   level = counted.level_of(last.amount)
-  found = parallel.map(counted.parts, part => up_to_in(part, level, last, amounts_in))
-  in_ranking_order(found, last)
+  found = parallel.map(counted.parts, part => up_to_in(part, level, first, last, amounts_in))
+  in_ranking_order(found, first, last)
 }
 
 fn up_to_in<E>(
   part: Part,
   level: Int,
+  first: Int,
   last: Place,
   amounts_in: pure fn(Int, Int) -> List<Int> fails E,
-) -> List<(Int, Int)> fails E {
+) -> List<WorstTrial> fails E {
   claim if succeeds {
     every run: Run {
-      if is_inside(part, run) and run.is_read_by(amounts_in) { are_in(result, run) }
+      if is_inside(part, run) and run.is_read_by(amounts_in) { are_in(result, run, first) }
     }
   }
 
@@ -200,56 +204,65 @@ fn up_to_in<E>(
   counts = part.levels[level]
   if counts.above == 0 and (counts.ties == 0 or part.start > last.offset) { return [] }
 
-  var found = List<(Int, Int)>(), batches = Batches { at: part.start, end: part.end }
+  var found = List<WorstTrial>(), batches = Batches { at: part.start, end: part.end }
   while batches.next(amounts_in) is some(batch) {
     invariant part.start <= batches.at and batches.end == part.end
 
-    keep_up_to(last, batch.start, batch.amounts, edit found)
+    keep_up_to(last.trial(first), first + batch.start, batch.amounts, edit found)
   }
 
   found
 }
 
-fn keep_up_to(last: Place, start: Int, batch: [Int], edit found: List<(Int, Int)>) {
+// The batch's first trial has the index `start`.
+fn keep_up_to(last: WorstTrial, start: Int, batch: [Int], edit found: List<WorstTrial>) {
   claim every run: Run {
-    if run.has_batch(start, start + batch.size, batch) and are_in(old found, run) {
-      are_in(found, run)
+    every first: Int {
+      if run.has_batch(start - first, start - first + batch.size, batch)
+          and are_in(old found, run, first) {
+        are_in(found, run, first)
+      }
     }
   }
 
   for k, amount in batch {
-    if not is_ahead((last.offset, last.amount), (start + k, amount)) {
-      found.push((start + k, amount))
-    }
+    trial = WorstTrial { index: start + k, amount }
+    if not is_ahead(last, trial) { found.push(trial) }
   }
 }
 
-fn is_ahead(a: (Int, Int), b: (Int, Int)) -> Bool { a.1 > b.1 or (a.1 == b.1 and a.0 < b.0) }
+fn Place.trial(self, first: Int) -> WorstTrial {
+  WorstTrial { index: first + @offset, amount: @amount }
+}
 
-fn in_ranking_order(found: [List<(Int, Int)>], last: Place) -> List<(Int, Int)> {
+fn is_ahead(a: WorstTrial, b: WorstTrial) -> Bool {
+  a.amount > b.amount or (a.amount == b.amount and a.index < b.index)
+}
+
+fn in_ranking_order(found: [List<WorstTrial>], first: Int, last: Place) -> List<WorstTrial> {
   claim result.size == last.rank
   claim every run: Run {
-    if last.is_in(run) and every trials in found { are_in(trials, run) } {
-      starts_ranking(result, run)
+    if last.is_in(run) and every trials in found { are_in(trials, run, first) } {
+      starts_ranking(result, run, first)
     }
   }
 
-  // The sort is stable, so ties stay in the order of their offsets. Negating could overflow.
+  // The sort is stable, so ties stay in the order of their indexes. Negating could overflow.
   var all = found.flatten()
-  all.sort_by_int(((_, amount)) => ~amount)
+  all.sort_by_int(trial => ~trial.amount)
 
   // As many trials as `last`'s rank, which are in order and end with it, can have no gap.
   is_whole = all.size == last.rank
-    and all.last() == (last.offset, last.amount)
+    and all.last() == last.trial(first)
     and (all.size - 1).all_below(k => is_ahead(all[k], all[k + 1]))
   if not is_whole { panic("each of the worst trials was found once") }
   prove every run: Run {
-    if last.is_in(run) and every trials in found { are_in(trials, run) } {
-      starts_ranking(all, run)
+    if last.is_in(run) and every trials in found { are_in(trials, run, first) } {
+      starts_ranking(all, run, first)
     }
   } by {
-    prove are_in(all, run)
-    has_no_gap(all, run)
+    prove are_in(all, run, first)
+    has_no_gap(all, run, first)
   }
 
   all

@@ -144,14 +144,19 @@ fn Request.settle<E>(
   places = ranking.places(counted, ranks, losses, amounts_in)
   if @worst == 0 { return @assemble(counted, places, []) }
   last = places.first_where(place => place.rank == @worst) else panic("every rank was found")
-  @assemble(counted, places, ranking.up_to(counted, last, amounts_in))
+  @assemble(counted, places, ranking.up_to(counted, @first, last, amounts_in))
 }
 
-fn Request.assemble(self, counted: Census, places: [Place], worst: [(Int, Int)]) -> Summary {
+fn Request.assemble(
+  self,
+  counted: Census,
+  places: [Place],
+  take worst: List<WorstTrial>,
+) -> Summary {
   claim every run: Run {
     if run.amounts.size == @count
         and counted.is_of(run)
-        and ranking.starts_ranking(worst, run)
+        and ranking.starts_ranking(worst, run, @first)
         and every place in places { place.is_in(run) } {
       result.is_of(run, @first, @periods, worst.size)
     }
@@ -174,7 +179,7 @@ fn Request.assemble(self, counted: Census, places: [Place], worst: [(Int, Int)])
     mean: F64(total) / F64(@count),
     standard_error: squares.standard_error(@count, total),
     tails: @periods.map(period => @tail(period, by_rank)),
-    worst: worst.map(((offset, amount)) => WorstTrial { index: @first + offset, amount }),
+    worst,
   }
 }
 

@@ -22,12 +22,13 @@ spec fn are_right_at(at: Int, targets: [Target], found: [Place], run: Run) -> Bo
     and every target in targets { target.passed >= target.rank or target.has_reached(run, at) }
 }
 
-spec fn are_in(trials: [(Int, Int)], run: Run) -> Bool {
-  every trial in trials { run.has(trial.0, trial.1) }
+// Here and below, `first` is the index of the run's first trial.
+spec fn are_in(trials: [WorstTrial], run: Run, first: Int) -> Bool {
+  every trial in trials { run.has(trial.index - first, trial.amount) }
 }
 
-pub spec fn starts_ranking(trials: [(Int, Int)], run: Run) -> Bool {
-  every k, trial in trials { run.has_at_rank(k + 1, trial.0, trial.1) }
+pub spec fn starts_ranking(trials: [WorstTrial], run: Run, first: Int) -> Bool {
+  every k, trial in trials { run.has_at_rank(k + 1, trial.index - first, trial.amount) }
 }
 
 proof fn part_joins(counted: Census, number: Int, level: Int) {
@@ -60,28 +61,30 @@ proof fn ranks_follow_order(run: Run, a: Int, b: Int) {
   if all[a] > all[b] { above_includes_ties(all, all[b], all[a]) }
 }
 
-spec fn are_in_order(trials: [(Int, Int)], run: Run) -> Bool {
-  are_in(trials, run) and every k in 0..trials.size - 1 { is_ahead(trials[k], trials[k + 1]) }
+spec fn are_in_order(trials: [WorstTrial], run: Run, first: Int) -> Bool {
+  are_in(trials, run, first)
+    and every k in 0..trials.size - 1 { is_ahead(trials[k], trials[k + 1]) }
 }
 
-proof fn ranks_spread(trials: [(Int, Int)], run: Run, early: Int, late: Int) {
-  require are_in_order(trials, run), 0 <= early <= late < trials.size
+proof fn ranks_spread(trials: [WorstTrial], run: Run, first: Int, early: Int, late: Int) {
+  require are_in_order(trials, run, first), 0 <= early <= late < trials.size
   decreases late - early
-  claim run.rank_of(trials[late].0) - run.rank_of(trials[early].0) >= late - early
+  claim run.rank_of(trials[late].index - first) - run.rank_of(trials[early].index - first)
+    >= late - early
 
   if early < late {
-    ranks_spread(trials, run, early, late - 1)
-    ranks_follow_order(run, trials[late - 1].0, trials[late].0)
+    ranks_spread(trials, run, first, early, late - 1)
+    ranks_follow_order(run, trials[late - 1].index - first, trials[late].index - first)
   }
 }
 
-proof fn has_no_gap(trials: [(Int, Int)], run: Run) {
-  require trials.size > 0, are_in_order(trials, run)
-  require run.rank_of(trials[trials.size - 1].0) == trials.size
-  claim starts_ranking(trials, run)
+proof fn has_no_gap(trials: [WorstTrial], run: Run, first: Int) {
+  require trials.size > 0, are_in_order(trials, run, first)
+  require run.rank_of(trials[trials.size - 1].index - first) == trials.size
+  claim starts_ranking(trials, run, first)
 
-  prove every k in 0..trials.size { run.rank_of(trials[k].0) == k + 1 } by {
-    ranks_spread(trials, run, 0, k)
-    ranks_spread(trials, run, k, trials.size - 1)
+  prove every k in 0..trials.size { run.rank_of(trials[k].index - first) == k + 1 } by {
+    ranks_spread(trials, run, first, 0, k)
+    ranks_spread(trials, run, first, k, trials.size - 1)
   }
 }
