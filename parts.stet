@@ -99,7 +99,7 @@ fn trials_before(part: Int, count: Int) -> Int { Int(i128(count) * part / parts_
 // Where a total or a summary cuts `0..count`. Whole numbers add up the same however they're cut, so
 // a short run has fewer parts than a fold's, and none is empty.
 type Cuts { count: Int, parts: Int, part_size: Int }
-  claim @parts > 0 and @part_size > 0 and (@parts - 1) * @part_size < @count
+  claim @parts > 0 and @part_size > 0 and (@parts - 1) * @part_size < @count <= @parts * @part_size
 
 inline fn Cuts.of(count: Int) -> Cuts {
   require count > 0
@@ -108,10 +108,10 @@ inline fn Cuts.of(count: Int) -> Cuts {
   Cuts { count, parts: count.ceil_div(part_size), part_size }
 }
 
-// Part k runs from `bound(k)` to `bound(k + 1)`.
-inline fn Cuts.bound(self, k: Int) -> Int {
-  if k < @parts { k * @part_size } else { @count }
-}
+inline fn Cuts.start(self, k: Int) -> Int { k * @part_size }
+
+// The last part may be short, and a full one there could pass the range of an Int.
+inline fn Cuts.end(self, k: Int) -> Int { @start(k) + min(@part_size, @count - @start(k)) }
 
 // Adds up the sums of the parts of `0..count`. It doesn't call `bounds`, whose list would be one
 // more allocation in every short run.
@@ -128,20 +128,20 @@ pub inline fn total<E>(count: Int, sum_of: pure fn(Int, Int) -> i128 fails E) ->
   if count == 0 { return 0 }
 
   cuts = Cuts.of(count)
-  sums = parallel.filled_by(cuts.parts, k => sum_of(cuts.bound(k), cuts.bound(k + 1)))
-  prove every k in 0..cuts.parts { 0 <= cuts.bound(k) < cuts.bound(k + 1) <= count }
-  prove every k in 0..sums.size { sum_for(cuts.bound(k), cuts.bound(k + 1), sum_of) == sums[k] }
+  sums = parallel.filled_by(cuts.parts, k => sum_of(cuts.start(k), cuts.end(k)))
+  prove every k in 0..cuts.parts { 0 <= cuts.start(k) < count }
+  prove every k in 0..sums.size { sum_for(cuts.start(k), cuts.end(k), sum_of) == sums[k] }
 
   var all = i128(0)
   for k, sum in sums {
-    spec start = cuts.bound(k)
+    spec start = min(k * cuts.part_size, count)
 
     invariant every run: Run {
       if is_added_by(run, count, sum_of) { run.sum(0, start) == all }
     }
 
-    spec end = cuts.bound(k + 1)
-    prove 0 <= start < end <= count
+    prove 0 <= cuts.start(k) < count
+    spec end = cuts.end(k)
     prove sum_for(start, end, sum_of) == sum
     prove every run: Run {
       if is_added_by(run, count, sum_of) { run.sum(0, end) == all + sum }
@@ -162,8 +162,8 @@ pub fn bounds(count: Int) -> List<Int> {
   claim are_bounds(result, count)
 
   cuts = Cuts.of(count)
-  prove every k in 0..cuts.parts { 0 <= cuts.bound(k) < cuts.bound(k + 1) <= count }
-  List.filled_by(cuts.parts + 1, k => cuts.bound(k))
+  prove every k in 0..cuts.parts { 0 <= cuts.start(k) < count }
+  List.filled_by(cuts.parts, k => cuts.start(k)) + [count]
 }
 
 pub spec fn are_bounds(cuts: [Int], count: Int) -> Bool {

@@ -90,6 +90,7 @@ fn all_amounts<E>(count: Int, amounts_in: pure fn(Int, Int) -> List<Int> fails E
 
   bounds = parts.bounds(count)
   batches = parallel.filled_by(bounds.size - 1, k => amounts_in(bounds[k], bounds[k + 1]))
+  prove batches.size == bounds.size - 1
   prove every k in 0..batches.size {
     batch_for(bounds[k], bounds[k + 1], amounts_in) == batches[k]
   }
