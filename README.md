@@ -1,35 +1,93 @@
 # hailstorm
-A counter-based random generator, for simulations that have to give the same answer on any number of
-cores. Each value comes from scrambling a key and a counter with Philox4x64-10, so any trial can find
-its own numbers directly, and any stream can split into numbered children. It isn't for secrets.
+This is a Stet package for pricing hail cover, or any other risk, by simulation. You write a function that
+draws one random year or storm, which is called a trial. The package runs millions or billions of trials
+on all your cores, and reports their mean cost and their rare losses, such as the 1-in-200 year's.
 
-Add it to your program with `stet add PATH/TO/THIS/FOLDER local/hailstorm`.
+A seed gives the same answer on any number of cores, and any trial can be run again by itself. The numbers
+are made for simulations, so don't use them for secrets.
+
+It's proved that a total counts each trial once, and that a summary's losses are those that you'd get by
+running each trial alone and sorting. That the draws have the right odds is mostly only tested.
+[What's proved](#whats-proved) and [What's only tested](#whats-only-tested) have the details and the
+assumptions.
+
+## Pricing years of storms
+In your project, run `stet add PATH/TO/THIS/FOLDER local/hailstorm`, and save this as src/main.stet. Then
+run `stet build && tmp/main`, which is much quicker than `stet run` on a long simulation.
 
 ```stet
 import local/hailstorm { Stream, Trial, WeightedTable }
 
+const storms_a_year = 1.3
 const cents_by_size = [50_00, 900_00, 12_000_00]
 
 // Without `inline`, a helper that several runs call can make each of them take half as long again.
-inline fn damage(edit trial: Trial, sizes: WeightedTable) -> Int {
+inline fn storm_damage(edit trial: Trial, sizes: WeightedTable) -> Int {
   typical = F64(cents_by_size[trial.choose(sizes)])
   cents = typical * trial.uniform() * (0.3 * trial.normal()).exp()
   cents.to_int() else panic("the damage is finite")
 }
 
+fn year_damage(edit trial: Trial, sizes: WeightedTable) -> Int {
+  var cents = 0
+  for _ in 0..trial.poisson(storms_a_year) { cents += storm_damage(edit trial, sizes) }
+  cents
+}
+
 fn main() {
+  // Of 100 storms, 80 are small, 17 are medium and 3 are large.
   sizes = WeightedTable.new([80, 17, 3])
-  vineyard = Stream.new(2027).child(4)
+  vineyard = Stream.new(2027)
+  years = vineyard.summarize(
+    10_000_000,
+    (edit trial) => year_damage(edit trial, sizes),
+    periods: [10, 200, 1000],
+    worst: 3,
+  )
 
-  // In `main`, this runs on all cores.
-  total = vineyard.total(1_000_000, (edit trial) => damage(edit trial, sizes))
-  Console.print("A million storms cost {total} cents.")
+  error = years.standard_error else panic("there's more than one year")
+  Console.print("A year costs {years.mean.to_fixed(0)} cents, give or take {error.to_fixed(0)}.")
+  for tail in years.tails {
+    Console.print("The 1-in-{tail.period} loss is {tail.loss} cents, in year {tail.index}.")
+  }
 
-  // Any storm can be run again by itself.
-  var storm = vineyard.trial(765_432)
-  Console.print("One of them cost {damage(edit storm, sizes)} cents.")
+  for year in years.worst { Console.print("Year {year.index} cost {year.amount} cents.") }
+
+  // Any year can be run again by itself.
+  var worst = vineyard.trial(years.worst[0].index)
+  Console.print("By itself, year {worst.index} costs {year_damage(edit worst, sizes)} cents.")
 }
 ```
+
+This prints:
+
+```text
+A year costs 37564 cents, give or take 48.
+The 1-in-10 loss is 66162 cents, in year 5880059.
+The 1-in-200 loss is 1152610 cents, in year 2271774.
+The 1-in-1000 loss is 1639098 cents, in year 2010009.
+Year 5805626 cost 4014878 cents.
+Year 703713 cost 3985154 cents.
+Year 662538 cost 3963487 cents.
+By itself, year 5805626 costs 4014878 cents.
+```
+
+The 1-in-200 loss is the cost that one year in 200 reaches or passes. [Summaries](#summaries) describes the
+rest of the answer.
+
+Before you write your own, know these four things:
+- A copy of a trial repeats the original's draws, so pass a trial to a helper with `edit`.
+- In `main`, a run uses all cores. In a server's request, an isolated task and
+  [some other places](#where-a-run-has-one-core), it has just one, with no warning.
+- If trials fail, a run fails as the one with the lowest index did, on any number of cores. After a
+  failure, later trials may or may not run, so count neither on their running nor on an early stop. If one
+  does run, and panics or never ends, so does the run.
+- If you keep a tally of your own with `fold`, its starting tally [counts 1,024 times](#folds).
+
+## The calls
+A seed makes a stream. A stream has numbered trials and numbered child streams, and a trial has a raw value
+at each numbered position. Each value comes from scrambling those numbers with Philox4x64-10, so a trial
+finds its own values directly, and cores have nothing to share.
 
 | Call | What it does |
 |-|-|
@@ -38,8 +96,8 @@ fn main() {
 | `stream.trial(index)` | Starts that trial at position 0. |
 | `stream.raw_at(index, position)` | Returns one raw value directly. |
 | `stream.total(count, amount, first: 0)` | Runs trials on all cores, [except in some places](#where-a-run-has-one-core), and adds their whole numbers in an i128, which can't overflow. |
-| `stream.fold(count, empty, add, join, first: 0)` | The same for a tally of your own, such as a histogram. The starting tally, `empty`, has to change nothing when it's joined, since it counts 1,024 times. To carry on from an opening balance or an earlier batch, [join that to the result](#folds). |
-| `stream.summarize(count, amount, periods, worst, first: 0)` | Like `total`, with the mean's standard error, a tail for each return period, and the worst trials. |
+| `stream.fold(count, empty, add, join, first: 0)` | Does the same for a tally of your own, such as a histogram. The starting tally, `empty`, has to change nothing when it's joined, since it counts 1,024 times. To carry on from an opening balance or an earlier batch, [join that to the result](#folds). |
+| `stream.summarize(count, amount, periods, worst, first: 0)` | Gives the total, the mean and its standard error, a tail for each return period, and the worst trials. |
 | `trial.raw()` | Draws 64 random bits. |
 | `trial.uniform()` | Draws a number that's at least 0 and less than 1. |
 | `trial.below(limit)` | Draws a whole number from 0 to `limit - 1`, with no bias. |
@@ -49,11 +107,28 @@ fn main() {
 | `trial.jump_to(position)` | Moves forward or back in constant time. Every kind of draw takes exactly one position. |
 | `WeightedTable.new(weights)` | Prepares a table. It fails if a weight is negative, or the total isn't from 1 to 2^63 - 1. |
 
-A copy of a trial repeats the original's draws, so pass a trial to a helper with `edit`.
+## Summaries
+A summary ranks a run's trials by their amounts. Larger amounts come first, and of equal amounts the one
+with the lower index. Every index is the stream's own, so `stream.trial(index)` runs that trial again.
 
-If trials fail, a run fails as the one with the lowest index did, on any number of cores. After a failure,
-later trials may or may not run, so count neither on their running nor on an early stop. If one does run,
-and panics or never ends, so does the run.
+| A Summary has | Which is |
+|-|-|
+| `count`, `total`, `mean` | The total is exact. |
+| `standard_error` | The sample standard deviation over the square root of the count, or none for one trial. |
+| `tails` | A Tail for each period, in your order. That's the first count / period trials of the ranking, rounded up. It has its `period`, `size`, exact `total` and `mean`, and its last trial's `loss` and `index`. |
+| `worst` | The first trials of the ranking, each with its `index` and `amount`. If you ask for more than there are, it has them all. |
+
+An empty run, a period under 1 or over the count, and a negative `worst` all panic.
+
+To keep its memory small, a summary may run a trial several times, but never more than 11.
+- A run of up to 1,048,576 trials keeps its amounts, so each trial runs once. So it does if you ask for
+  no periods and no worst trials.
+- Otherwise, a search finds the amount at which each tail ends, and the last worst trial's. With up to
+  seven periods, it runs every trial at most twice if those amounts are under 2^27 in size, and at most
+  5 times for any. With more periods, it's at most 8 times.
+- Then every trial runs once more, for the exact sums.
+- Last, of the run's 1,024 parts, those where a tail or the worst trials end run again, and then those
+  that hold any of the worst trials. That's up to twice more, usually for only a few.
 
 ## Folds
 A fold is cut into 1,024 parts, however few its trials. Each part starts from a copy of `empty` and calls
@@ -88,59 +163,6 @@ With the next batch, it's 115.
 ```
 
 A tally of floats that's made in batches may round differently from a single fold's.
-
-## Summaries
-This prices whole years, each with a drawn number of storms. It uses `damage` from above.
-
-```stet
-const storms_a_year = 1.3
-
-fn year_damage(edit trial: Trial, sizes: WeightedTable) -> Int {
-  var cents = 0
-  for _ in 0..trial.poisson(storms_a_year) { cents += damage(edit trial, sizes) }
-  cents
-}
-
-fn main() {
-  sizes = WeightedTable.new([80, 17, 3])
-  years = Stream.new(2027).summarize(
-    10_000_000,
-    (edit trial) => year_damage(edit trial, sizes),
-    periods: [10, 200, 1000],
-    worst: 3,
-  )
-
-  error = years.standard_error else panic("there's more than one year")
-  Console.print("A year costs {years.mean.to_fixed(0)} cents, give or take {error.to_fixed(0)}.")
-  for tail in years.tails {
-    Console.print("The 1-in-{tail.period} loss is {tail.loss} cents, in year {tail.index}.")
-  }
-
-  for year in years.worst { Console.print("Year {year.index} cost {year.amount} cents.") }
-}
-```
-
-In the ranking, larger amounts come first, and of equal amounts the lower index. Every index is the
-stream's own, so `stream.trial(index)` runs that trial again.
-
-| A Summary has | Which is |
-|-|-|
-| `count`, `total`, `mean` | The total is exact. |
-| `standard_error` | The sample standard deviation over the square root of the count, or none for one trial. |
-| `tails` | A Tail for each period, in your order. That's the first count / period trials of the ranking, rounded up. It has its `period`, `size`, exact `total` and `mean`, and its last trial's `loss` and `index`. |
-| `worst` | The first trials of the ranking, each with its `index` and `amount`. If you ask for more than there are, it has them all. |
-
-An empty run, a period under 1 or over the count, and a negative `worst` all panic.
-
-**How often a trial runs.** Never more than 11 times.
-- A run of up to 1,048,576 trials keeps its amounts, so each trial runs once. So it does if you ask for
-  no periods and no worst trials.
-- Otherwise, a search finds the amount at which each tail ends, and the last worst trial's. With up to
-  seven periods, it runs every trial at most twice if those amounts are under 2^27 in size, and at most
-  5 times for any. With more periods, it's at most 8 times.
-- Then every trial runs once more, for the exact sums.
-- Last, of the run's 1,024 parts, those where a tail or the worst trials end run again, and then those
-  that hold any of the worst trials. That's up to twice more, usually for only a few.
 
 ## Where a run has one core
 A total, a fold or a summary uses all cores in `main` and in ordinary tasks. In these places it has just
@@ -250,6 +272,9 @@ The package keeps to these limits on four cores:
   work in drawing them. No band of rates costs over a fifth more than its neighbors.
 
 ## What's proved
+`stet prove` proves these rules for every input, under the assumptions in
+[Where the proofs stop](#where-the-proofs-stop).
+
 **Draws**
 - Every draw depends only on the stream, the trial's index and the position, and on its limit, rate
   or table. So it's the same after a jump as after stepping, whatever was drawn before, and whether its
@@ -302,6 +327,7 @@ change nothing but their own trial and tally.
 - `below`, `normal` and `poisson` retry until they accept a value, which isn't proved to happen.
 
 ## What's only tested
+`stet test --scripts` checks these on samples.
 - The demo's report, a tally of floats and a failing run's failure are the same on real threads, with
   1, 2, 3, 4, 7 or 16 cores allowed. The floats and the benchmark's answers are those of the untuned
   package.
@@ -340,3 +366,15 @@ they got worse.
   at 720 or 740 takes a fifth longer than at 700, or one at drawn rates near 730 than near 2,500.
 - Any band of rates costs a fifth more than a rate between it and 30, where counts are slowest. That
   check times all the allowed rates, in slices under 1% wide, so it could miss a much narrower band.
+
+## Where things are
+| Where | What's there |
+|-|-|
+| hailstorm.stet | The public calls. runs.stet and spares.stet are its private parts, for runs and for retries. |
+| philox.stet, groups.stet, forecast.stet | The raw values, one trial or 32 at a time, and how many to make in advance |
+| uniform.stet, ziggurat.stet, poisson.stet, weighted.stet | The kinds of draw |
+| parts.stet | How a run is cut up and shared among the cores |
+| summary.stet | A summary, with its steps in search.stet, census.stet, ranking.stet, batches.stet and squares.stet |
+| proved.stet, proofs/ | What only proofs use. A claim about one function is at the top of that function. |
+| NAME.tests, tests/ | A module's own tests, and those of the odds, the failures and the recorded figures |
+| test/, slow/ | Scripts that run built programs, and those that time them. test/helpers/ has what tests share. |

@@ -10,7 +10,7 @@ for example in src/*.stet; do
   name=${example%.stet}
   stet build "$example" -o program --quiet
   ./program > "$name.printed"
-  if [ -f "$name.shown" ]; then diff "$name.shown" "$name.printed"; fi
+  diff "$name.shown" "$name.printed"
 done
 
 expect_shown() {
