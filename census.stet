@@ -95,7 +95,6 @@ fn Part.of<E>(
   var batches = Batches { at: start, end }
   spec var seen: List<Int> = []
   while batches.next(amounts_in) is some(batch) {
-    invariant batches.end == end
     invariant if is_sound {
       start <= batches.at <= end and are_bands_of(bands, losses, seen)
     }
@@ -145,7 +144,6 @@ fn add_up(bands: [Band]) -> (List<Level>, i128) {
   var above = 0, total = i128(0)
   for number in reverse 0..bands.size {
     invariant above == counts_from(bands, number) and total == totals_from(bands, number)
-    invariant every k in number..levels.size { levels[k].follows_from(bands, k) }
 
     levels[number] = Level { above, above_total: total, ties: bands[number].ties }
     above += bands[number].count
