@@ -66,7 +66,7 @@ pub fn Request.answer<E>(self, amounts_in: pure fn(Int, Int) -> List<Int> fails 
     return @settle(ranks, search.losses(@count, ranks, amounts_in), amounts_in)
   }
 
-  kept = all_amounts(@count, amounts_in)
+  kept = all_amounts(parts.bounds(@count), amounts_in)
   @settle(ranks, losses_by_sorting(kept, ranks), (start, end) => copy kept[start..end])
 }
 
@@ -79,18 +79,19 @@ fn Request.ranks(self) -> List<Int> {
   ranks
 }
 
-fn all_amounts<E>(count: Int, amounts_in: pure fn(Int, Int) -> List<Int> fails E) -> List<Int>
+// This is given its bounds, so that its proof needn't look at how they were worked out.
+fn all_amounts<E>(bounds: [Int], amounts_in: pure fn(Int, Int) -> List<Int> fails E) -> List<Int>
     fails E {
-  require count > 0
+  require bounds.size > 1
   claim if succeeds {
     every run: Run {
-      if run.amounts.size == count and run.is_read_by(amounts_in) { result == run.amounts }
+      if parts.are_bounds(bounds, run.amounts.size) and run.is_read_by(amounts_in) {
+        result == run.amounts
+      }
     }
   }
 
-  bounds = parts.bounds(count)
   batches = parallel.filled_by(bounds.size - 1, k => amounts_in(bounds[k], bounds[k + 1]))
-  prove batches.size == bounds.size - 1
   prove every k in 0..batches.size {
     batch_for(bounds[k], bounds[k + 1], amounts_in) == batches[k]
   }
